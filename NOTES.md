@@ -1,0 +1,28 @@
+# Notes
+
+## Open questions about the spec
+- **Whose result store?** "The command keeps the result store" could mean that it has a store of its
+  own, or that it goes on using Go's. Here every change goes to Go's store, and the command keeps
+  its own too, so that a wrong total on either side shows as a difference. Neither is saved: the
+  season's file is the record.
+- **How many is "best few", and how long is "recent"?** They're options: the best 3 results of the
+  last 30 days, unless told otherwise.
+- **What is disqualified?** One result, which is then struck out. There's no ban on a whole player.
+- **Who are the nearest rivals?** The players just above and just below in the standings, 2 on each
+  side unless told otherwise, however far away their totals are.
+
+## Rules that must always hold
+1. My rank is exactly one more than the number of players with higher totals.
+2. My total is the sum of my best few eligible results. An expired or struck-out result never
+   counts, and my next best takes its place.
+3. Paging through unchanged standings shows every player once, best first.
+4. My nearest rivals are the players next to me in the standings: nobody is skipped, and I'm not
+   one of them.
+5. If the tree and the Go module answer differently, I'm told, and the run doesn't end as a success.
+6. The tree stays balanced, whatever order results come in.
+
+## Other rules
+- Players who tie are listed by name, in byte order. Names are compared exactly: Ann isn't ann.
+- A player with no eligible result isn't in the standings. One whose results are all 0 is.
+- A result's id is never free again, even once the result has expired or been struck out.
+- An expired result can still be disqualified, which changes no total.
