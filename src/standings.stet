@@ -1,11 +1,15 @@
 // The players in order of their totals, kept in a counted tree so that no question needs a sort.
 import ./counted_tree { Tree }
 
+// A page's number or size, or a number of rivals. The product of two still fits in 64 bits.
+pub type Count = Int where 1 <= it <= 1_000_000_000
+
 pub data Entry { player: Text, total: Int }
+pub data Row { rank: Int, entry: Entry }
 
 // The map finds a player's total, and the total finds their place in the tree.
 pub type Standings { pub readonly totals: Map<Text, Int>, order: Tree<Entry> }
-  claim is_in_order(@order.items())
+  claim is_in_order(@order.items()), @order.items().size == @totals.size
   claim every entry in @order.items() { @totals.get(entry.player) == entry.total }
   claim every player, total in @totals { @order.items().has(Entry { player, total }) }
   claim every limit: Int {
@@ -93,6 +97,69 @@ pub fn Standings.rank(self, player: Str) -> Int? {
   @rank_of_total(try @totals.get(player))
 }
 
+// The first page is number 1. A page past the end is empty.
+pub fn Standings.page(self, number: Count, size: Count) -> List<Row> {
+  claim @shows(result, page_of(@entries(), number, size))
+
+  players = @order.size()
+  @rows(min((number - 1) * size, players), min(number * size, players))
+}
+
+pub spec fn page_of(entries: [Entry], number: Int, size: Int) -> [Entry] {
+  between(entries, (number - 1) * size, number * size)
+}
+
+// Returns the players just above and just below this one, best first, or none if this one isn't in
+// the standings.
+pub fn Standings.rivals(self, player: Str, each_side: Count) -> List<Row>? {
+  claim (result is none) == not @totals.has(player)
+  claim if result is some(rivals) {
+    every at, entry in @entries() {
+      if entry.player == player { @shows(rivals, neighbors_of(@entries(), at, each_side)) }
+    }
+  }
+
+  claim if result is some(rivals) {
+    every row in rivals { row.entry.player != player }
+  }
+
+  at = @position(player, try @totals.get(player))
+  @rows(max(at - each_side, 0), at) + @rows(at + 1, min(at + 1 + each_side, @order.size()))
+}
+
+pub spec fn neighbors_of(entries: [Entry], at: Int, each_side: Int) -> [Entry] {
+  between(entries, at - each_side, at) + between(entries, at + 1, at + 1 + each_side)
+}
+
+// The entries at these positions, leaving out positions that are past either end.
+spec fn between(entries: [Entry], from: Int, to: Int) -> [Entry] {
+  start = min(max(from, 0), entries.size)
+  entries[start..min(max(to, start), entries.size)]
+}
+
+// The rows are just these entries, each with its right rank.
+pub spec fn Standings.shows(self, rows: [Row], entries: [Entry]) -> Bool {
+  rows.size == entries.size and every i, row in rows {
+    row.entry == entries[i]
+      and row.rank == 1 + @totals.values().count(total => total > row.entry.total)
+  }
+}
+
+fn Standings.rows(self, from: Size, to: Size) -> List<Row> {
+  proved require from <= to <= @entries().size
+  claim @shows(result, @entries()[from..to])
+
+  var rows = List<Row>()
+  for at in from..to {
+    invariant @shows(rows, @entries()[from..at])
+
+    entry = @order.get(at)
+    rows.push(Row { rank: @rank_of_total(entry.total), entry })
+  }
+
+  rows
+}
+
 fn Standings.rank_of_total(self, mine: Int) -> Int {
   claim result == 1 + @totals.values().count(total => total > mine)
 
@@ -110,4 +177,38 @@ proof fn higher_totals_come_first(entries: [Entry], ahead: Int, mine: Int) {
   prove every i, entry in entries { (i < ahead) == (entry.total > mine) }
   prove entries[..ahead].count(entry => entry.total > mine) == ahead
   prove entries[ahead..].count(entry => entry.total > mine) == 0
+}
+
+// Reading the pages in turn, until they've had room for everyone, shows each player once.
+pub proof fn paging_shows_everyone_once(
+  standings: Standings,
+  size: Count,
+  pages: Size,
+  player: Text,
+) {
+  require pages * size >= standings.totals.size
+  claim pages_up_to(standings.entries(), pages, size).count(entry => entry.player == player)
+    == Int(standings.totals.has(player))
+
+  pages_join_up(standings.entries(), pages, size)
+  listed_once(standings, player)
+}
+
+pub spec fn pages_up_to(entries: [Entry], last: Int, size: Int) -> [Entry] {
+  if last <= 0 {
+    []
+  } else {
+    pages_up_to(entries, last - 1, size) + page_of(entries, last, size)
+  }
+}
+
+proof fn pages_join_up(entries: [Entry], last: Size, size: Count) {
+  claim pages_up_to(entries, last, size) == entries[..min(last * size, entries.size)]
+
+  if last > 0 { pages_join_up(entries, last - 1, size) }
+}
+
+proof fn listed_once(standings: Standings, player: Text) {
+  claim standings.entries().count(entry => entry.player == player)
+    == Int(standings.totals.has(player))
 }

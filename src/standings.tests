@@ -18,3 +18,28 @@ test "a player moves when their total changes, and leaves when they have none" {
   standings.set("bo", none)
   expect standings.rank("bo") is none and standings.rank("ann") == 1
 }
+
+fn five_players() -> Standings {
+  standings_of([("ed", 10), ("cy", 50), ("ann", 90), ("di", 50), ("bo", 50)])
+}
+
+fn brief(rows: [Row]) -> Text { rows.map(row => "{row.rank} {row.entry.player}").join(", ") }
+
+test "a tie keeps its rank across the end of a page" {
+  standings = five_players()
+  expect brief(standings.page(1, 2)) == "1 ann, 2 bo"
+  expect brief(standings.page(2, 2)) == "2 cy, 2 di"
+  expect brief(standings.page(3, 2)) == "5 ed"
+  expect standings.page(4, 2).is_empty()
+  expect standings.page(1_000_000_000, 1_000_000_000).is_empty()
+  expect Standings.new().page(1, 2).is_empty()
+}
+
+test "rivals are the players on each side, and there are fewer at the ends" {
+  standings = five_players()
+  expect standings.rivals("cy", 1).map(rows => brief(rows)) == "2 bo, 2 di"
+  expect standings.rivals("ann", 2).map(rows => brief(rows)) == "2 bo, 2 cy"
+  expect standings.rivals("di", 2).map(rows => brief(rows)) == "2 bo, 2 cy, 5 ed"
+  expect standings.rivals("flo", 2) is none
+  expect standings_of([("ann", 1)]).rivals("ann", 1_000_000_000) == some([])
+}
