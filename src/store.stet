@@ -1,0 +1,143 @@
+// The result store: every result of the season, and for each player the scores that are eligible.
+import ./scores { Score, Scores }
+import ./standings { Count }
+
+pub type Day = Int where it >= 0
+
+pub data Submission { id: Text, player: Text, score: Score }
+
+pub data Result {
+  submission: Submission,
+  day: Day,
+  is_expired: Bool = false,
+  is_struck_out: Bool = false,
+}
+
+pub type Store {
+  pub readonly results: List<Result>,  // in the order that they were submitted
+  positions: Map<Text, Size>,          // by id
+  by_player: Map<Text, Scores>,
+}
+  claim every id, at in @positions { at < @results.size and @results[at].submission.id == id }
+  claim every at, each in @results { @positions.get(each.submission.id) == at }
+  claim every player: Text {
+    every score: Score {
+      scores_in(@by_player, player).count_of(score)
+        == @results.count(each => each.gives(player, score))
+    }
+  }
+
+pub spec fn Result.is_eligible_for(self, player: Text) -> Bool {
+  @submission.player == player and not @is_expired and not @is_struck_out
+}
+
+spec fn Result.gives(self, player: Text, score: Score) -> Bool {
+  @is_eligible_for(player) and @submission.score == score
+}
+
+spec fn scores_in(by_player: Map<Text, Scores>, player: Text) -> [Score] {
+  claim scores.is_rising(result)
+
+  if by_player.get(player) is some(eligible) { eligible.list() } else { [] }
+}
+
+pub spec fn eligible_scores(results: [Result], player: Text) -> [Score] {
+  claim result.size <= results.size
+
+  results.filter(each => each.is_eligible_for(player)).map(each => each.submission.score)
+}
+
+// The site's rule for a total, said the slow way. A player with no eligible result has none.
+pub spec fn Store.is_total(self, player: Text, best: Count, total: Int?) -> Bool {
+  eligible = eligible_scores(@results, player)
+  match total {
+    none => eligible.is_empty()
+    some(sum) => not eligible.is_empty() and sum == scores.sum_of_last(eligible.sorted(), best)
+  }
+}
+
+pub fn Store.new() -> Store {
+  claim result.results.is_empty()
+
+  Store { results: [], positions: Map(), by_player: Map() }
+}
+
+// Returns the position of the result that has this id.
+pub fn Store.find(self, id: Str) -> Size? {
+  claim (result is not none) == @results.any(each => each.submission.id == id)
+  claim if result is some(at) {
+    at < @results.size and every i, each in @results { (each.submission.id == id) == (i == at) }
+  }
+
+  @positions.get(id)
+}
+
+pub fn Store.total(self, player: Str, best: Count) -> Int? {
+  claim @is_total(player, best, result)
+
+  proof kept_scores_are_the_eligible_ones(self, player)
+  eligible = try @by_player.get(player)
+  if eligible.is_empty() { none } else { eligible.total(best) }
+}
+
+pub fn Store.add(edit self, submission: Submission, day: Day) {
+  proved require not @results.any(each => each.submission.id == submission.id)
+  claim @results == old @results + [Result { submission, day }]
+
+  @positions[submission.id] = @results.size
+  @results.push(Result { submission, day })
+  @by_player.get_or_insert(submission.player, Scores.new()).add(submission.score)
+}
+
+pub fn Store.expire(edit self, at: Size) {
+  require at < @results.size
+  claim @results
+    == (old @results).with_item_at(at, Result { ..(old @results)[at], is_expired: true })
+
+  withdraw(edit @by_player, @results[at])
+  @results[at].is_expired = true
+}
+
+pub fn Store.strike_out(edit self, at: Size) {
+  require at < @results.size
+  claim @results
+    == (old @results).with_item_at(at, Result { ..(old @results)[at], is_struck_out: true })
+
+  withdraw(edit @by_player, @results[at])
+  @results[at].is_struck_out = true
+}
+
+// A result can both expire and be struck out, and its score must go only once.
+fn withdraw(edit by_player: Map<Text, Scores>, leaving: Result) {
+  proved require if leaving.is_eligible_for(leaving.submission.player) {
+    scores_in(by_player, leaving.submission.player).count_of(leaving.submission.score) > 0
+  }
+
+  claim every player: Text {
+    every score: Score {
+      scores_in(by_player, player).count_of(score)
+        == scores_in(old by_player, player).count_of(score) - Int(leaving.gives(player, score))
+    }
+  }
+
+  if leaving.is_expired or leaving.is_struck_out { return }
+  edit eligible = by_player.get(leaving.submission.player) else panic("an eligible score was lost")
+  eligible.remove(leaving.submission.score)
+}
+
+proof fn kept_scores_are_the_eligible_ones(store: Store, player: Text) {
+  claim scores_in(store.by_player, player) == eligible_scores(store.results, player).sorted()
+
+  kept = scores_in(store.by_player, player)
+  eligible = eligible_scores(store.results, player)
+  prove every score: Score { kept.count_of(score) == eligible.count_of(score) } by {
+    count_of_eligible(store.results, player, score)
+  }
+
+  prove is_permutation(kept, eligible)
+}
+
+proof fn count_of_eligible(results: [Result], player: Text, score: Score) {
+  claim eligible_scores(results, player).count_of(score)
+    == results.count(each => each.gives(player, score))
+}
