@@ -1,0 +1,3 @@
+module rankshadow
+
+go 1.22

@@ -1,0 +1,156 @@
+// Package leaderboard is the puzzle site's older leaderboard. It records results, and works out and
+// sorts everyone's totals again for each question.
+package leaderboard
+
+import (
+	"errors"
+	"sort"
+)
+
+// The reasons for which a change is refused. A refused change leaves the board as it was.
+var (
+	ErrIDInUse          = errors.New("that id is already in use")
+	ErrDayHasPassed     = errors.New("that day has passed")
+	ErrNoSuchResult     = errors.New("there's no such result")
+	ErrAlreadyStruckOut = errors.New("that result is already struck out")
+)
+
+// A Standing is one player's line in the standings.
+type Standing struct {
+	Rank   int
+	Player string
+	Total  int
+}
+
+type result struct {
+	player    string
+	score     int
+	day       int
+	struckOut bool
+}
+
+// A Board holds one season's results. Questions may run together, but a change has to run alone.
+type Board struct {
+	best    int
+	window  int
+	today   int
+	results []*result
+	byID    map[string]*result
+}
+
+// New returns an empty board on day 0. A player's total is the sum of their best results from the
+// last window days, today included.
+func New(best, window int) *Board {
+	return &Board{best: best, window: window, byID: map[string]*result{}}
+}
+
+// Submit records a result for today.
+func (b *Board) Submit(id, player string, score int) error {
+	if _, found := b.byID[id]; found {
+		return ErrIDInUse
+	}
+	r := &result{player: player, score: score, day: b.today}
+	b.results = append(b.results, r)
+	b.byID[id] = r
+	return nil
+}
+
+// StartDay moves the calendar on, which expires the results that are no longer recent.
+func (b *Board) StartDay(day int) error {
+	if day < b.today {
+		return ErrDayHasPassed
+	}
+	b.today = day
+	return nil
+}
+
+// Disqualify strikes a result out for good.
+func (b *Board) Disqualify(id string) error {
+	r, found := b.byID[id]
+	if !found {
+		return ErrNoSuchResult
+	}
+	if r.struckOut {
+		return ErrAlreadyStruckOut
+	}
+	r.struckOut = true
+	return nil
+}
+
+// Rank returns a player's rank, or false if they have no eligible result.
+func (b *Board) Rank(player string) (int, bool) {
+	all := b.standings()
+	at, found := find(all, player)
+	if !found {
+		return 0, false
+	}
+	return all[at].Rank, true
+}
+
+// Page returns one page of the standings. The first is number 1, and one past the end is empty.
+func (b *Board) Page(number, size int) []Standing {
+	all := b.standings()
+	return all[min((number-1)*size, len(all)):min(number*size, len(all))]
+}
+
+// Rivals returns the players just above and just below one, or false if they have no eligible
+// result.
+func (b *Board) Rivals(player string, eachSide int) ([]Standing, bool) {
+	all := b.standings()
+	at, found := find(all, player)
+	if !found {
+		return nil, false
+	}
+	var rivals []Standing
+	for i, standing := range all {
+		if i != at && at-eachSide <= i && i <= at+eachSide {
+			rivals = append(rivals, standing)
+		}
+	}
+	return rivals, true
+}
+
+// standings lists everyone who has an eligible result, best first. Players who tie share a rank,
+// and are listed by name.
+func (b *Board) standings() []Standing {
+	eligible := map[string][]int{}
+	for _, r := range b.results {
+		if !r.struckOut && r.day > b.today-b.window {
+			eligible[r.player] = append(eligible[r.player], r.score)
+		}
+	}
+
+	all := make([]Standing, 0, len(eligible))
+	for player, scores := range eligible {
+		sort.Sort(sort.Reverse(sort.IntSlice(scores)))
+		total := 0
+		for _, score := range scores[:min(b.best, len(scores))] {
+			total += score
+		}
+		all = append(all, Standing{Player: player, Total: total})
+	}
+
+	sort.Slice(all, func(i, j int) bool {
+		if all[i].Total != all[j].Total {
+			return all[i].Total > all[j].Total
+		}
+		return all[i].Player < all[j].Player
+	})
+	for i := range all {
+		if i > 0 && all[i].Total == all[i-1].Total {
+			all[i].Rank = all[i-1].Rank
+		} else {
+			all[i].Rank = i + 1
+		}
+	}
+	return all
+}
+
+func find(all []Standing, player string) (int, bool) {
+	for i, standing := range all {
+		if standing.Player == player {
+			return i, true
+		}
+	}
+	return 0, false
+}

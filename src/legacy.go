@@ -1,0 +1,69 @@
+// The Go side of legacy.stet. It only converts between Stet's types and the leaderboard's.
+package main
+
+import "rankshadow/leaderboard"
+
+// Board needs no lock, since Stet gives Apply sole use of it, and the other methods only read.
+type Board struct{ inner *leaderboard.Board }
+
+var refusals = map[error]Refusal{
+	leaderboard.ErrIDInUse:          RefusalIDInUse,
+	leaderboard.ErrDayHasPassed:     RefusalDayHasPassed,
+	leaderboard.ErrNoSuchResult:     RefusalNoSuchResult,
+	leaderboard.ErrAlreadyStruckOut: RefusalAlreadyStruckOut,
+}
+
+func BoardOpen(rules Rules) *Board {
+	return &Board{leaderboard.New(rules.Best, rules.Window)}
+}
+
+func (b *Board) Apply(change Change) *Refusal {
+	var err error
+	switch c := change.(type) {
+	case ChangeSubmit:
+		err = b.inner.Submit(c.Value.ID, c.Value.Player, c.Value.Score)
+	case ChangeStartDay:
+		err = b.inner.StartDay(c.Value)
+	case ChangeDisqualify:
+		err = b.inner.Disqualify(c.ID)
+	default:
+		panic("a kind of change that the leaderboard doesn't have")
+	}
+	if err == nil {
+		return nil
+	}
+	refusal, known := refusals[err]
+	if !known {
+		panic(err)
+	}
+	return &refusal
+}
+
+func (b *Board) Rank(player string) *Int {
+	rank, found := b.inner.Rank(player)
+	if !found {
+		return nil
+	}
+	return &rank
+}
+
+func (b *Board) Page(number Int, size Int) []Row {
+	return toRows(b.inner.Page(number, size))
+}
+
+func (b *Board) Rivals(player string, eachSide Int) *[]Row {
+	rivals, found := b.inner.Rivals(player, eachSide)
+	if !found {
+		return nil
+	}
+	rows := toRows(rivals)
+	return &rows
+}
+
+func toRows(standings []leaderboard.Standing) []Row {
+	rows := make([]Row, len(standings))
+	for i, s := range standings {
+		rows[i] = Row{Rank: s.Rank, Entry: Entry{Player: s.Player, Total: s.Total}}
+	}
+	return rows
+}

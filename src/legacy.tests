@@ -1,0 +1,47 @@
+// These tests call the real Go code, in its sandbox.
+import ./standings { Entry }
+import ./store { Submission }
+
+fn row(rank: Int, player: Str, total: Int) -> Row { Row { rank, entry: Entry { player, total } } }
+
+// Ann's best two are 90 and 70, with 30 in reserve. Bo and Cy tie.
+fn opening() -> Board {
+  var board = Board.open(Rules { best: 2, window: 7 })
+  changes: List<Change> = [
+    :submit(Submission { id: "a1", player: "ann", score: 90 }),
+    :start_day(3),
+    :submit(Submission { id: "a2", player: "ann", score: 30 }),
+    :submit(Submission { id: "a3", player: "ann", score: 70 }),
+    :submit(Submission { id: "c1", player: "cy", score: 130 }),
+    :submit(Submission { id: "b1", player: "bo", score: 130 }),
+  ]
+
+  for change in changes { expect board.apply(change) is none }
+  board
+}
+
+test "Go answers each kind of question" {
+  board = opening()
+  expect board.rank("cy") == 2 and board.rank("di") is none
+  expect board.page(1, 2) == [row(1, "ann", 160), row(2, "bo", 130)]
+  expect board.page(1_000_000_000, 1_000_000_000).is_empty()
+  expect board.rivals("bo", 1) == some([row(1, "ann", 160), row(2, "cy", 130)])
+  expect board.rivals("di", 1) is none
+}
+
+test "Go replaces a result that's struck out, and drops one that has expired" {
+  var board = opening()
+  expect board.apply(:disqualify("a3")) is none
+  expect board.page(2, 2) == [row(3, "ann", 120)]
+  expect board.apply(:start_day(7)) is none
+  expect board.page(2, 2) == [row(3, "ann", 30)]
+}
+
+test "each of Go's errors arrives as its refusal" {
+  var board = opening()
+  expect board.apply(:submit(Submission { id: "a1", player: "di", score: 5 })) == :id_in_use
+  expect board.apply(:start_day(2)) == :day_has_passed
+  expect board.apply(:disqualify("d1")) == :no_such_result
+  expect board.apply(:disqualify("a1")) is none
+  expect board.apply(:disqualify("a1")) == :already_struck_out
+}
