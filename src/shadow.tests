@@ -1,0 +1,93 @@
+// Compares both leaderboards with a model that's written from the spec, and calls neither of them.
+import ./standings { Entry }
+import ./store { Submission }
+
+type Played { id: Text, player: Text, score: Int, day: Int, is_struck_out: Bool = false }
+type Model { best: Int, window: Int, today: Int = 0, played: List<Played> = [] }
+
+fn Model.apply(edit self, change: Change) -> Answer {
+  match change {
+    :submit(Submission { id, player, score }) => {
+      if @played.any(earlier => earlier.id == id) { return :refused(:id_in_use) }
+      @played.push(Played { id, player, score, day: @today })
+    }
+    :start_day(day) => {
+      if day < @today { return :refused(:day_has_passed) }
+      @today = day
+    }
+    :disqualify(id) => {
+      at = @played.find_where(earlier => earlier.id == id) else return :refused(:no_such_result)
+      if @played[at].is_struck_out { return :refused(:already_struck_out) }
+      @played[at].is_struck_out = true
+    }
+  }
+
+  :accepted
+}
+
+fn Model.rows(self) -> List<Row> {
+  eligible = @played.filter(one => not one.is_struck_out and one.day + @window > @today)
+  entries = eligible.group_by(one => one.player).map((player, own) => Entry {
+    player,
+    total: own.map(one => one.score).sorted().last_items(@best).sum(),
+  })
+
+  rows =
+    entries.map(entry => Row { rank: 1 + entries.count(other => other.total > entry.total), entry })
+  rows.sorted_by(row => (row.rank, row.entry.player[..]))
+}
+
+fn Model.ask(self, question: Question) -> Answer {
+  rows = @rows()
+  match question {
+    :rank(player) =>
+      :rank((rows.first_where(row => row.entry.player == player) else return :unranked).rank)
+    :page(number, size) => :rows(copy rows.chunks(size).get(number - 1) else [])
+    :rivals(player, each_side) => {
+      at = rows.find_where(row => row.entry.player == player) else return :unranked
+      :rows(rows[..at].last_items(each_side) + rows[at + 1..].first_items(each_side))
+    }
+  }
+}
+
+// There are few of each thing, so that ties and clashes are common. The names test byte order.
+const players: List<Text> = ["ann", "Ann", "anna", "bo", "émile", "zoë", "😀", "ｚ"]
+
+type Few = Int where 1 <= it <= 4
+type Player = Int where 0 <= it < 8
+type Id = Int where 0 <= it < 40
+type Points = Int where 0 <= it <= 3
+type Days = Int where -1 <= it <= 2
+type Step = play(List<(Id, Player, Points)>) | wait(Days) | disqualify(Id)
+
+fn Step.changes(self, today: Int) -> List<Change> {
+  match self {
+    :play(games) => games.map(((id, player, score)) => Change.submit(Submission {
+      id: "{id}",
+      player: players[player],
+      score,
+    }))
+    :wait(days) => [:start_day(max(today + days, 0))]
+    :disqualify(id) => [:disqualify("{id}")]
+  }
+}
+
+fn expect_both(answers: Answers, expected: Answer) {
+  expect answers == Answers { tree: expected, go: expected }
+}
+
+test "both leaderboards agree with the model after every step" (
+  best: Few,
+  window: Few,
+  size: Few,
+  steps: List<Step>,
+) {
+  var both = Shadow.new(Rules { best, window }), model = Model { best, window }
+  for step in steps {
+    for change in step.changes(model.today) { expect_both(both.apply(change), model.apply(change)) }
+    for at, player in players {
+      questions: List<Question> = [:rank(player), :rivals(player, size), :page(at + 1, size)]
+      for question in questions { expect_both(both.ask(question), model.ask(question)) }
+    }
+  }
+}
