@@ -1,0 +1,51 @@
+// Reads the lines of a season's file.
+import ./scores { Score }
+import ./season { Change }
+import ./standings { Count }
+import ./store { Day, Submission }
+
+pub type Command = change(Change) | rank(player: Text) | page(number: Count) | rivals(player: Text)
+
+pub table Problem   | message: LogLine {
+  not_utf8          | "the line isn't UTF-8"
+  control_character | "a word has a control character in it"
+  unknown_command   | "expected submit ID PLAYER SCORE, day DAY, disqualify ID, rank PLAYER, page NUMBER or rivals PLAYER"
+  bad_score         | "a score is a whole number from 0 to 1,000,000,000"
+  bad_day           | "a day is a whole number from 0 to 9,223,372,036,854,775,807"
+  bad_page          | "a page is a whole number from 1 to 1,000,000,000"
+}
+
+// Returns none for a blank line or a comment.
+pub fn parse(line: [u8]) -> Command? {
+  text = line.utf8() else fail Problem.not_utf8
+  words = text.words().list()
+  if words.is_empty() or words[0].starts_with("#") { return none }
+
+  // Names are printed back, so they mustn't be able to redraw the report.
+  if words.any(word => word.char_list().any(char => char.is_unsafe_to_print())) {
+    fail Problem.control_character
+  }
+
+  match words {
+    ["submit", id, player, score] =>
+      :change(:submit(Submission { id, player, score: parse_score(score) }))
+    ["day", day] => :change(:start_day(parse_day(day)))
+    ["disqualify", id] => :change(:disqualify(id))
+    ["rank", player] => :rank(player)
+    ["page", number] => :page(parse_page(number))
+    ["rivals", player] => :rivals(player)
+    else => fail Problem.unknown_command
+  }
+}
+
+fn parse_score(word: Str) -> Score {
+  Score.of(word.to_int() else fail Problem.bad_score) else fail Problem.bad_score
+}
+
+fn parse_day(word: Str) -> Day {
+  Day.of(word.to_int() else fail Problem.bad_day) else fail Problem.bad_day
+}
+
+fn parse_page(word: Str) -> Count {
+  Count.of(word.to_int() else fail Problem.bad_page) else fail Problem.bad_page
+}

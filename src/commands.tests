@@ -1,0 +1,31 @@
+test "each command is read, however its words are spaced" {
+  expect parse(" submit  r1\tzoë 1000000000 ")
+    == :change(:submit(Submission { id: "r1", player: "zoë", score: 1_000_000_000 }))
+  expect parse("day 9223372036854775807") == :change(:start_day(Int.max_value()))
+  expect parse("disqualify r1") == :change(:disqualify("r1"))
+  expect parse("rank #1fan") == :rank("#1fan")
+  expect parse("page 1") == :page(1)
+  expect parse("rivals ann") == :rivals("ann")
+}
+
+test "blank lines and comments are skipped" {
+  expect parse(each("", " \t", "# day 3", "  #x")) is none
+}
+
+test "a line with the wrong words is refused" {
+  expect parse(
+    each("Rank ann", "rank", "rank ann bo", "submit r1 ann", "expire 3")
+  ) fails :unknown_command
+  expect parse([0xff]) fails :not_utf8
+  expect parse(each("rank \x1b[2J", "rank a\0b")) fails :control_character
+}
+
+test "a number that's out of range is refused" {
+  expect parse("submit r1 ann {each("-1", "1000000001", "1.5", "ten")}") fails :bad_score
+  expect parse("day {each("-1", "9223372036854775808")}") fails :bad_day
+  expect parse("page {each("0", "1000000001")}") fails :bad_page
+}
+
+test "no line causes a panic" (line: List<u8>) {
+  _ = parse(line) catch _ { none }
+}
