@@ -12,8 +12,6 @@ pub type Answer = accepted | refused(Refusal) | unranked | rank(Int) | rows(List
 
 pub data Answers { tree: Answer, go: Answer }
 
-pub fn Answers.differ(self) -> Bool { @tree != @go }
-
 pub type Shadow { pub readonly season: Season, board: Board }
 
 pub fn Shadow.new(rules: Rules) -> Shadow {

@@ -1,0 +1,48 @@
+// The words that the command prints.
+import unicode
+import ./season { Change }
+import ./shadow { Answer, Answers, Question }
+import ./standings { Row }
+
+pub fn describe_change(change: Change) -> Text {
+  match change {
+    :submit(submission) => "submit {submission.id} {submission.player} {submission.score}"
+    :start_day(day) => "day {day}"
+    :disqualify(id) => "disqualify {id}"
+  }
+}
+
+pub fn describe_question(question: Question) -> Text {
+  match question {
+    :rank(player) => "rank {player}"
+    :page(number, _) => "page {number}"
+    :rivals(player, _) => "rivals {player}"
+  }
+}
+
+pub fn labeled(label: Str, answer: Answer) -> Text {
+  match answer {
+    :accepted => "{label}: accepted"
+    :refused(refusal) => "{label}: refused, as {refusal.reason}"
+    :unranked => "{label}: unranked"
+    :rank(rank) => "{label}: {rank}"
+    :rows([]) => "{label}: nobody"
+    :rows(rows) => "{label}:\n{table_of(rows)}"
+  }
+}
+
+pub fn difference(line_number: Int, subject: Str, answers: Answers) -> Text {
+  tree = labeled("  tree", answers.tree)
+  go = labeled("  Go", answers.go)
+  "DIFFERENCE at line {line_number}, {subject}\n{tree}\n{go}"
+}
+
+pub fn summary(compared: Int, differences: Int) -> Text {
+  "{compared.with_noun("answer", "answers")} compared, {differences.with_noun("difference", "differences")}"
+}
+
+fn table_of(rows: [Row]) -> Text {
+  cells: List<List<Text>> = rows.map(row => ["{row.rank}", row.entry.player, "{row.entry.total}"])
+  lines = unicode.format_table(cells, [:right, :left, :right])
+  lines.lines().map(line => "    {line}").join("\n")
+}
