@@ -1,5 +1,6 @@
 // These tests run the real main on a simulated machine, with the real Go code.
 import server/scenarios { CommandResult, run_command }
+import ./legacy { Legacy }
 
 const opening = """
   submit a1 ann 90
@@ -72,5 +73,15 @@ test "input or options that can't be used end the run with 2" with scenarios {
     expect run_command("x")
       == CommandResult { exit_code: 2, stderr: "rank-shadow: \"x\": no such file or folder\n" }
     expect run_command("--best 0 season").exit_code == 2
+  })
+}
+
+test "one difference ends the run with 1, even if the later answers agree" with scenarios {
+  with_tool(() => {
+    Legacy.rank.answer_next(1)
+    expect run_command("", input: "rank ann\nrank ann\n") == CommandResult {
+      exit_code: 1,
+      stdout: "DIFFERENCE at line 1, rank ann\n  tree: unranked\n  Go: 1\nrank ann: unranked\n2 answers compared, 1 difference\n",
+    }
   })
 }

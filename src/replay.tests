@@ -1,0 +1,79 @@
+// The two leaderboards agree, so these tests plant a wrong answer in place of one of Go's.
+import system { FakeStdout }
+import ./legacy { Legacy }
+import ./standings { Entry, Row }
+import ./store { Submission }
+
+with Stdout, Console = FakeStdout.new()
+
+fn row(rank: Int, player: Str, total: Int) -> Row { Row { rank, entry: Entry { player, total } } }
+
+// Bo and Cy tie behind Ann.
+fn opening() -> Replay {
+  var playing = Replay.new(Rules { best: 2, window: 7 }, View { page_size: 2, rivals_each_side: 1 })
+  scores: List<(Text, Int)> = [("ann", 90), ("bo", 50), ("cy", 50)]
+  for at, (player, score) in scores {
+    playing.run(at + 1, :change(:submit(Submission { id: "r{at}", player, score })))
+  }
+
+  playing
+}
+
+test "a differing rank is reported, and the season goes on" {
+  var playing = opening()
+  Legacy.rank.answer_next(3)
+  playing.run(4, :rank("cy"))
+  playing.run(5, :rank("cy"))
+  expect Stdout.out == "DIFFERENCE at line 4, rank cy\n  tree: 2\n  Go: 3\nrank cy: 2\n"
+  expect playing.compared == 5 and playing.differences == 1
+}
+
+test "a page that breaks a tie differently is reported" {
+  var playing = opening()
+  Legacy.page.answer_next([row(1, "ann", 90), row(2, "cy", 50)])
+  playing.run(4, :page(1))
+  expect Stdout.out == """
+    DIFFERENCE at line 4, page 1
+      tree:
+        1  ann  90
+        2  bo   50
+      Go:
+        1  ann  90
+        2  cy   50
+
+    """
+}
+
+test "rivals that differ in any way are reported" {
+  var playing = opening()
+  Legacy.rivals.answer_next(
+    each(
+      none,
+      some([]),
+      some([row(3, "bo", 50)]),
+      some([row(2, "Bo", 50)]),
+      some([row(2, "bo", 51)]),
+      some([row(2, "bo", 50), row(2, "bo", 50)]),
+    )
+  )
+
+  playing.run(4, :rivals("ann"))
+  expect Stdout.out.starts_with("DIFFERENCE at line 4, rivals ann\n  tree:\n    2  bo  50\n  Go:")
+  expect playing.differences == 1
+}
+
+test "a change that only one side makes is reported, and so is what follows from it" {
+  var playing = opening()
+  Legacy.apply.answer_next(:no_such_result)
+  playing.run(4, :change(:disqualify("r0")))
+  playing.run(5, :rank("ann"))
+  expect Stdout.out == """
+    DIFFERENCE at line 4, disqualify r0
+      tree: accepted
+      Go: refused, as there's no such result
+    DIFFERENCE at line 5, rank ann
+      tree: unranked
+      Go: 1
+
+    """
+}
