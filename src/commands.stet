@@ -4,12 +4,17 @@ import ./season { Change }
 import ./standings { Count }
 import ./store { Day, Submission }
 
-pub type Command = change(Change) | rank(player: Text) | page(number: Count) | rivals(player: Text)
+pub type Command =
+  | change(Change)
+  | rank(player: Text)
+  | page(number: Count)
+  | rivals(player: Text)
+  | audit
 
 pub table Problem   | message: LogLine {
   not_utf8          | "the line isn't UTF-8"
   control_character | "a word has a control character in it"
-  unknown_command   | "expected submit ID PLAYER SCORE, day DAY, disqualify ID, rank PLAYER, page NUMBER or rivals PLAYER"
+  unknown_command   | "expected submit ID PLAYER SCORE, day DAY, disqualify ID, rank PLAYER, page NUMBER, rivals PLAYER or audit"
   bad_score         | "a score is a whole number from 0 to 1,000,000,000"
   bad_day           | "a day is a whole number from 0 to 9,223,372,036,854,775,807"
   bad_page          | "a page is a whole number from 1 to 1,000,000,000"
@@ -34,6 +39,7 @@ pub fn parse(line: [u8]) -> Command? {
     ["rank", player] => :rank(player)
     ["page", number] => :page(parse_page(number))
     ["rivals", player] => :rivals(player)
+    ["audit"] => :audit
     else => fail Problem.unknown_command
   }
 }

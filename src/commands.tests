@@ -6,6 +6,7 @@ test "each command is read, however its words are spaced" {
   expect parse("rank #1fan") == :rank("#1fan")
   expect parse("page 1") == :page(1)
   expect parse("rivals ann") == :rivals("ann")
+  expect parse("audit") == :audit
 }
 
 test "blank lines and comments are skipped" {

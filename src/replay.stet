@@ -3,7 +3,7 @@ import ./commands { Command }
 import ./report
 import ./season { Change, Rules }
 import ./shadow { Answers, Question, Shadow }
-import ./standings { Count }
+import ./standings { Count, Standings }
 
 pub data View { page_size: Count, rivals_each_side: Count }
 
@@ -25,6 +25,7 @@ pub fn Replay.run(edit self, line_number: Int, command: Command) {
     :rank(player) => @answer(line_number, :rank(player))
     :page(number) => @answer(line_number, :page(number, @view.page_size))
     :rivals(player) => @answer(line_number, :rivals(player, @view.rivals_each_side))
+    :audit => @audit(line_number)
   }
 }
 
@@ -47,6 +48,32 @@ fn Replay.answer(edit self, line_number: Int, question: Question) {
   answers = @both.ask(question)
   subject = report.describe_question(question)
   if @agree(line_number, subject, answers) { Console.print(report.labeled(subject, answers.tree)) }
+}
+
+// Asks every question that there is, and prints only the answers that differ.
+fn Replay.audit(edit self, line_number: Int) {
+  questions = every_question(@both.season.standings, @view)
+  earlier = @differences
+  for question in questions {
+    invariant @differences >= earlier
+    invariant if @differences == earlier { has_only_agreed() }
+
+    _ = @agree(line_number, report.describe_question(question), @both.ask(question))
+  }
+
+  Console.print("audit: {report.summary(questions.size, @differences - earlier)}")
+}
+
+// The pages go one past the end, where a player that only Go has could be.
+fn every_question(standings: Standings, view: View) -> List<Question> {
+  pages = standings.totals.size.ceil_div(view.page_size) + 1
+  var questions = List.filled_by(pages, at => Question.page(at + 1, view.page_size))
+  for player in standings.totals.keys().sorted() {
+    questions.push(:rank(player))
+    questions.push(:rivals(player, view.rivals_each_side))
+  }
+
+  questions
 }
 
 // Counts the comparison, and prints both answers if they differ.

@@ -77,3 +77,26 @@ test "a change that only one side makes is reported, and so is what follows from
 
     """
 }
+
+test "an audit asks Go for every page, rank and list of rivals" {
+  var playing = opening()
+  playing.run(4, :audit)
+  expect Legacy.page.calls.map(call => call.args.number) == [1, 2, 3]
+  expect Legacy.rank.calls.map(call => call.args.player) == ["ann", "bo", "cy"]
+  expect Legacy.rivals.calls.map(call => call.args.player) == ["ann", "bo", "cy"]
+  expect Stdout.out == "audit: 9 answers compared, 0 differences\n"
+}
+
+test "an audit finds a player that only Go has" {
+  var playing = Replay.new(Rules { best: 2, window: 7 }, View { page_size: 2, rivals_each_side: 1 })
+  Legacy.page.answer_next([row(1, "di", 5)])
+  playing.run(1, :audit)
+  expect Stdout.out == """
+    DIFFERENCE at line 1, page 1
+      tree: nobody
+      Go:
+        1  di  5
+    audit: 1 answer compared, 1 difference
+
+    """
+}
