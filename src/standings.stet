@@ -43,6 +43,7 @@ pub fn Standings.set(edit self, player: Str, total: Int?) {
     other == player or @totals.get(other) == (old @totals).get(other)
   }
 
+  if @totals.get(player) == total { return }
   @remove(player)
   if total is some(new_total) { @add(player, new_total) }
 }
