@@ -1,0 +1,34 @@
+#!/bin/sh
+# Plays long seasons on the built program, $PROGRAM. It exits with 0 only if Go agreed throughout.
+set -eu
+
+# 200,000 results from 20,000 players over 100 days, with many ties. One in 20 is disqualified.
+awk 'BEGIN {
+  srand(1)
+  for (i = 0; i < 200000; i++) {
+    if (i % 2000 == 0) print "day", i / 2000
+    print "submit r" i, "p" int(rand() * 20000), int(rand() * 100)
+    if (i % 20 == 19) print "disqualify r" int(rand() * i)
+    if (i % 20000 == 19999) print "rank p" int(rand() * 20000) "\nrivals p7\npage 2"
+  }
+}' | "$PROGRAM" > out
+test "$(tail -n 1 out)" = '210,130 answers compared, 0 differences'
+
+# Each of 100,000 players beats the one before, which would make an unbalanced tree into a list.
+# Then the pages show each of them once, in order, and a new day expires them all.
+awk 'BEGIN {
+  for (i = 1; i <= 100000; i++) print "submit r" i, "p" i, i
+  for (page = 1; page <= 16; page++) print "page", page
+  print "day 30\nrank p1"
+}' | "$PROGRAM" --page-size 7000 > out
+awk 'BEGIN { for (i = 100000; i >= 1; i--) print 100001 - i, "p" i, i }' > expected
+awk '/^ / { print $1, $2, $3 }' out | cmp - expected
+grep -qx 'rank p1: unranked' out
+
+# One player has 2,000 of the highest score, and every option is at its limit.
+most=1000000000
+awk -v most=$most 'BEGIN {
+  for (i = 0; i < 2000; i++) print "submit r" i, "ann", most
+  print "page 1\npage", most "\naudit"
+}' | "$PROGRAM" --best $most --window $most --page-size $most --rivals $most > out
+grep -qx '    1  ann  2000000000000' out
