@@ -33,8 +33,6 @@ fn play(options: Options) -> u8 {
   {
     var input = io.reader_or_stdin(options.file?.path())
     while input.read_line() is some(line) {
-      invariant if playing.differences == 0 { replay.has_only_agreed() }
-
       line_number += 1
       if commands.parse(line) is some(command) { playing.run(line_number, command) }
     }

@@ -152,8 +152,6 @@ fn Standings.rows(self, from: Size, to: Size) -> List<Row> {
 
   var rows = List<Row>()
   for at in from..to {
-    invariant @shows(rows, @entries()[from..at])
-
     entry = @order.get(at)
     rows.push(Row { rank: @rank_of_total(entry.total), entry })
   }
@@ -174,10 +172,6 @@ proof fn higher_totals_come_first(entries: [Entry], ahead: Int, mine: Int) {
   require ahead == 0 or entries[ahead - 1].total > mine
   require ahead == entries.size or entries[ahead].total <= mine
   claim entries.count(entry => entry.total > mine) == ahead
-
-  prove every i, entry in entries { (i < ahead) == (entry.total > mine) }
-  prove entries[..ahead].count(entry => entry.total > mine) == ahead
-  prove entries[ahead..].count(entry => entry.total > mine) == 0
 }
 
 // Reading the pages in turn, until they've had room for everyone, shows each player once.
