@@ -52,7 +52,8 @@ for 3,000 players, and grows with the square. A change takes time in proportion 
 These are about the tree's side, for any season:
 - A player's rank is one more than the number of players with higher totals, wherever it's shown.
 - A total is the sum of the player's best results that are neither expired nor struck out, so the
-  next best takes the place of one that goes. A result has expired just when it's a window old.
+  next best takes the place of one that goes.
+- A result is expired exactly when it's at least `--window` days old.
 - A submission adds just its result, a disqualification strikes out just the one that it names, and
   a refused change does nothing.
 - The pages, read in turn, show each ranked player once, by total and then by name.
