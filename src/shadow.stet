@@ -1,7 +1,7 @@
 // Gives every change and question to both leaderboards, and returns what each one said.
 import ./legacy { Board }
 import ./season { Change, Refusal, Rules, Season }
-import ./standings { Count, Row }
+import ./standings { Count, Row, Standings, neighbors_of, page_of }
 
 pub type Question =
   | rank(player: Text)
@@ -22,11 +22,17 @@ pub fn Shadow.new(rules: Rules) -> Shadow {
 pub fn Shadow.apply(edit self, change: Change) -> Answers {
   claim Season.apply.calls.size == 1 and Season.apply(change: change) called
   claim Board.apply.calls.size == 1 and Board.apply(change: change) called
+  claim any Season.apply returned refusal { result.tree.gives_refusal(refusal) }
+  claim any Board.apply returned refusal { result.go.gives_refusal(refusal) }
 
   Answers { tree: of_refusal(@season.apply(change)), go: of_refusal(@board.apply(change)) }
 }
 
 pub fn Shadow.ask(self, question: Question) -> Answers {
+  claim is_right(@season.standings, question, result.tree)
+  claim go_said(question, result.go)
+  claim Board.rank.calls.size + Board.page.calls.size + Board.rivals.calls.size == 1
+
   tree = @season.standings
   match question {
     :rank(player) => Answers { tree: of_rank(tree.rank(player)), go: of_rank(@board.rank(player)) }
@@ -51,4 +57,49 @@ fn of_rank(rank: Int?) -> Answer {
 
 fn of_rivals(rivals: List<Row>?) -> Answer {
   if rivals is some(rows) { :rows(rows) } else { :unranked }
+}
+
+// The answer is the one that the site's rules give to this question.
+spec fn is_right(tree: Standings, question: Question, answer: Answer) -> Bool {
+  entries = tree.entries()
+  match question {
+    :rank(player) | :rivals(player, _) if not tree.totals.has(player) => answer is :unranked
+    :rank(player) => answer is :rank(rank)
+      and tree.totals.get(player) is some(mine)
+      and rank == 1 + tree.totals.values().count(total => total > mine)
+    :page(number, size) =>
+      answer is :rows(rows) and tree.shows(rows, page_of(entries, number, size))
+    :rivals(player, each_side) => answer is :rows(rows) and every at, entry in entries {
+      if entry.player == player { tree.shows(rows, neighbors_of(entries, at, each_side)) }
+    }
+  }
+}
+
+// Go was asked this very question, and gave this answer.
+spec fn go_said(question: Question, answer: Answer) -> Bool {
+  match question {
+    :rank(player) => any Board.rank(_, asked) returned rank {
+      asked == player and answer.gives_rank(rank)
+    }
+    :page(number, size) => any Board.page(_, asked, asked_size) returned rows {
+      asked == number and asked_size == size and answer == :rows(rows)
+    }
+    :rivals(player, each_side) => any Board.rivals(_, asked, asked_each_side) returned rivals {
+      asked == player and asked_each_side == each_side and answer.gives_rivals(rivals)
+    }
+  }
+}
+
+// These three mustn't call of_refusal, of_rank or of_rivals. Both sides' answers go through those,
+// so a slip there could make two different answers look equal.
+spec fn Answer.gives_refusal(self, refusal: Refusal?) -> Bool {
+  if self is :refused(reason) { refusal == reason } else { self is :accepted and refusal is none }
+}
+
+spec fn Answer.gives_rank(self, rank: Int?) -> Bool {
+  if self is :rank(place) { rank == place } else { self is :unranked and rank is none }
+}
+
+spec fn Answer.gives_rivals(self, rivals: List<Row>?) -> Bool {
+  if self is :rows(rows) { rivals == some(rows) } else { self is :unranked and rivals is none }
 }
