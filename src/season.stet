@@ -49,11 +49,43 @@ pub fn Season.new(rules: Rules) -> Season {
 pub fn Season.apply(edit self, change: Change) -> Refusal? {
   claim if result is not none { identical(self, old self) }
   claim @rules == old @rules, change is :start_day(_) or @today == old @today
+  claim result == (old self).refusal_of(change)
+  claim if result is none { @follows(old self, change) }
 
   match change {
     :submit(submission) => @submit(submission)
     :start_day(day) => @start_day(day)
     :disqualify(id) => @disqualify(id)
+  }
+}
+
+// Why this change has to be refused, or none if it has to be made.
+pub spec fn Season.refusal_of(self, change: Change) -> Refusal? {
+  match change {
+    :submit(submission) if @has_result(submission.id) => :id_in_use
+    :start_day(day) if day < @today => :day_has_passed
+    :disqualify(id) if not @has_result(id) => :no_such_result
+    :disqualify(id) if @has_struck_out(id) => :already_struck_out
+    else => none
+  }
+}
+
+spec fn Season.has_result(self, id: Text) -> Bool {
+  @store.results.any(each => each.submission.id == id)
+}
+
+spec fn Season.has_struck_out(self, id: Text) -> Bool {
+  @store.results.any(each => each.submission.id == id and each.is_struck_out)
+}
+
+// This is the earlier season with just this change made.
+pub spec fn Season.follows(self, earlier: Season, change: Change) -> Bool {
+  (before, after) = (earlier.store.results, @store.results)
+  @rules == earlier.rules and match change {
+    :submit(submission) =>
+      @today == earlier.today and after == before + [Result { submission, day: @today }]
+    :start_day(day) => @today == day and only_expiry_differs(before, after)
+    :disqualify(id) => @today == earlier.today and only_struck_out(before, after, id)
   }
 }
 
@@ -73,11 +105,7 @@ fn Season.submit(edit self, submission: Submission) -> Refusal? {
 fn Season.disqualify(edit self, id: Str) -> Refusal? {
   claim (result is none)
     == (old @store.results).any(each => each.submission.id == id and not each.is_struck_out)
-  claim @store.results.size == (old @store.results).size
-  claim every at, before in old @store.results {
-    @store.results[at]
-      == Result { ..before, is_struck_out: before.is_struck_out or before.submission.id == id }
-  }
+  claim only_struck_out(old @store.results, @store.results, id)
 
   at = @store.find(id) else return :no_such_result
   if @store.results[at].is_struck_out { return :already_struck_out }
@@ -85,6 +113,12 @@ fn Season.disqualify(edit self, id: Str) -> Refusal? {
   player = @store.results[at].submission.player
   @standings.set(player, @store.total(player, @rules.best))
   none
+}
+
+spec fn only_struck_out(before: [Result], after: [Result], id: Str) -> Bool {
+  after.size == before.size and every at, each in before {
+    after[at] == Result { ..each, is_struck_out: each.is_struck_out or each.submission.id == id }
+  }
 }
 
 fn Season.start_day(edit self, day: Day) -> Refusal? {

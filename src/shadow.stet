@@ -25,6 +25,14 @@ pub fn Shadow.apply(edit self, change: Change) -> Answers {
   claim any Season.apply returned refusal { result.tree.gives_refusal(refusal) }
   claim any Board.apply returned refusal { result.go.gives_refusal(refusal) }
 
+  // The change is judged by, and made to, the season that later questions are about.
+  claim result.tree.gives_refusal((old @season).refusal_of(change))
+  claim if result.tree is :accepted {
+    @season.follows(old @season, change)
+  } else {
+    identical(@season, old @season)
+  }
+
   Answers { tree: of_refusal(@season.apply(change)), go: of_refusal(@board.apply(change)) }
 }
 
