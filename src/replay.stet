@@ -3,7 +3,7 @@ import ./commands { Command }
 import ./report
 import ./season { Change, Rules }
 import ./shadow { Answers, Question, Shadow }
-import ./standings { Count, Standings }
+import ./standings { Count, Standings, page_of }
 
 pub data View { page_size: Count, rivals_each_side: Count }
 
@@ -52,9 +52,12 @@ fn Replay.answer(edit self, line_number: Int, question: Question) {
 
 // Asks every question that there is, and prints only the answers that differ.
 fn Replay.audit(edit self, line_number: Int) {
+  claim has_asked_everything(old @both.season.standings, old @view)
+
   questions = every_question(@both.season.standings, @view)
   earlier = @differences
-  for question in questions {
+  for at, question in questions {
+    invariant every asked in questions[..at] { Shadow.ask(question: asked) called }
     invariant @differences >= earlier
     invariant if @differences == earlier { has_only_agreed() }
 
@@ -64,11 +67,45 @@ fn Replay.audit(edit self, line_number: Int) {
   Console.print("audit: {report.summary(questions.size, @differences - earlier)}")
 }
 
+spec fn has_asked_everything(standings: Standings, view: View) -> Bool {
+  every player, _ in standings.totals {
+    Shadow.ask(question: :rank(player)) called
+      and Shadow.ask(question: :rivals(player, view.rivals_each_side)) called
+  }
+    and every number: Count {
+      if is_page_to_audit(standings, view, number) {
+        Shadow.ask(question: :page(number, view.page_size)) called
+      }
+    }
+}
+
 // The pages go one past the end, where a player that only Go has could be.
+spec fn is_page_to_audit(standings: Standings, view: View, number: Int) -> Bool {
+  number == 1 or not page_of(standings.entries(), number - 1, view.page_size).is_empty()
+}
+
 fn every_question(standings: Standings, view: View) -> List<Question> {
+  claim every player, _ in standings.totals {
+    result.has(:rank(player)) and result.has(:rivals(player, view.rivals_each_side))
+  }
+
+  claim every number: Count {
+    if is_page_to_audit(standings, view, number) { result.has(:page(number, view.page_size)) }
+  }
+
   pages = standings.totals.size.ceil_div(view.page_size) + 1
+  prove every number: Count {
+    if is_page_to_audit(standings, view, number) { number <= pages }
+  }
+
   var questions = List.filled_by(pages, at => Question.page(at + 1, view.page_size))
   for player in standings.totals.keys().sorted() {
+    invariant every number: Count {
+      if number <= pages {
+        questions.get(number - 1) == Question.page(number, view.page_size)
+      }
+    }
+
     questions.push(:rank(player))
     questions.push(:rivals(player, view.rivals_each_side))
   }

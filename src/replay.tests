@@ -87,6 +87,22 @@ test "an audit asks Go for every page, rank and list of rivals" {
   expect Stdout.out == "audit: 9 answers compared, 0 differences\n"
 }
 
+test "an audit reads one page past the end, however full the last one is" {
+  (players, page_size) = (each(0..=7), each(1..=4))
+  var playing = Replay.new(Rules { best: 2, window: 7 }, View { page_size, rivals_each_side: 5 })
+  names = List.filled_by(players, at => "p{at}")
+  for name in names {
+    playing.run(1, :change(:submit(Submission { id: name, player: name, score: 0 })))
+  }
+
+  playing.run(2, :audit)
+  pages = Legacy.page.calls.map(call => call.result else [])
+  expect pages.flat_map(rows => rows.map(shown => shown.entry.player)) == names
+  expect pages.find_where(rows => rows.is_empty()) == pages.size - 1
+  expect Legacy.rank.calls.map(call => call.args.player) == names
+  expect Legacy.rivals.calls.map(call => call.args.player) == names
+}
+
 test "an audit finds a player that only Go has" {
   var playing = Replay.new(Rules { best: 2, window: 7 }, View { page_size: 2, rivals_each_side: 1 })
   Legacy.page.answer_next([row(1, "di", 5)])
