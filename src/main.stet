@@ -24,6 +24,20 @@ Options is cli.Cli { file as "FILE" }
 fn play(options: Options) -> u8 {
   claim if result == 0 { replay.has_only_agreed() }
 
+  // Each line's command is run once, before the next line is read, and only a 2 stops short.
+  claim before commands.parse(line) {
+    last io.Reader.read_line returned some(latest) and line == latest
+  }
+
+  claim before Replay.run(_, number, command) {
+    last commands.parse returned some(latest) and command == latest and number == lines_read()
+  }
+
+  claim before io.Reader.read_line(_, _) { has_run_each_line() }
+  claim if result != 2 {
+    has_run_each_line() and last io.Reader.read_line returned none
+  }
+
   var playing = Replay.new(
     Rules { best: options.best, window: options.window },
     View { page_size: options.page_size, rivals_each_side: options.rivals },
@@ -46,6 +60,18 @@ fn play(options: Options) -> u8 {
 
   Console.print(report.summary(playing.compared, playing.differences))
   if playing.differences == 0 { 0 } else { 1 }
+}
+
+// A call's result is none if it failed, and some(none) for a comment or the end of the input.
+spec fn has_run_each_line() -> Bool {
+  commands.parse.calls.size == lines_read()
+    and commands.parse never failed
+    and io.Reader.read_line never failed
+    and Replay.run.calls.size == commands.parse.calls.count(call => call.result is some(some(_)))
+}
+
+spec fn lines_read() -> Int {
+  io.Reader.read_line.calls.count(call => call.result is some(some(_)))
 }
 
 fn main() -> u8 {

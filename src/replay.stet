@@ -20,6 +20,16 @@ pub fn Replay.run(edit self, line_number: Int, command: Command) {
   claim @differences >= old @differences
   claim if @differences == old @differences { has_only_agreed() }
 
+  // Both sides get this command, and no other.
+  claim Shadow.apply.calls.size == Int(command is :change(_))
+  claim match command {
+    :change(change) => Shadow.apply(change: change) called and Shadow.ask never called
+    :rank(player) => has_asked_only(:rank(player))
+    :page(number) => has_asked_only(:page(number, old @view.page_size))
+    :rivals(player) => has_asked_only(:rivals(player, old @view.rivals_each_side))
+    :audit => has_asked_everything(old @both.season.standings, old @view)
+  }
+
   match command {
     :change(change) => @apply(line_number, change)
     :rank(player) => @answer(line_number, :rank(player))
@@ -27,6 +37,10 @@ pub fn Replay.run(edit self, line_number: Int, command: Command) {
     :rivals(player) => @answer(line_number, :rivals(player, @view.rivals_each_side))
     :audit => @audit(line_number)
   }
+}
+
+spec fn has_asked_only(question: Question) -> Bool {
+  Shadow.ask.calls.size == 1 and Shadow.ask(question: question) called
 }
 
 // Both sides have given the same answer to each change and question so far.
