@@ -5,9 +5,11 @@
 import cli
 import io
 import ./commands
+import ./legacy { Board }
 import ./replay { Replay, View }
 import ./report
-import ./season { Rules }
+import ./season { Rules, Season }
+import ./shadow { Shadow }
 import ./standings { Count }
 
 // Ranks a season's players with a counted tree, and reports where the Go leaderboard differs.
@@ -21,8 +23,28 @@ data Options {
 
 Options is cli.Cli { file as "FILE" }
 
+// Nothing is changed or compared but by the commands that play runs.
+claim never uses Board.open except [play]
+claim never uses Board.apply except [Shadow.apply]
+claim never uses Season.apply except [Shadow.apply]
+claim never uses Shadow.apply except [Replay.run]
+claim never uses Shadow.ask except [Replay.run]
+claim never uses Replay.run except [play]
+
 fn play(options: Options) -> u8 {
   claim if result == 0 { replay.has_only_agreed() }
+
+  // There's one season, which is read from the options' file and played by their rules.
+  claim io.reader_or_stdin.calls.size == 1
+    and Season.new.calls.size == 1
+    and Board.open.calls.size == 1
+  claim before io.reader_or_stdin(path) { path == options.file?.path() }
+  claim before Board.open(rules) { options.gives(rules) }
+  claim before Replay.run(playing, _, _) {
+    options.gives(playing.both.season.rules)
+      and playing.view.page_size == options.page_size
+      and playing.view.rivals_each_side == options.rivals
+  }
 
   // Each line's command is run once, before the next line is read, and only a 2 stops short.
   claim before commands.parse(line) {
@@ -62,6 +84,10 @@ fn play(options: Options) -> u8 {
   if playing.differences == 0 { 0 } else { 1 }
 }
 
+spec fn Options.gives(self, rules: Rules) -> Bool {
+  rules.best == @best and rules.window == @window
+}
+
 // A call's result is none if it failed, and some(none) for a comment or the end of the input.
 spec fn has_run_each_line() -> Bool {
   commands.parse.calls.size == lines_read()
@@ -75,6 +101,13 @@ spec fn lines_read() -> Int {
 }
 
 fn main() -> u8 {
+  claim play.calls.size <= 1
+  claim before play(options) {
+    last cli.read<Options> returned given and identical(options, given)
+  }
+
+  claim cli.read<Options> failed _ or play returned result
+
   options = cli.read<Options>("rank-shadow") catch e { return cli.report(e) }
   play(options)
 }

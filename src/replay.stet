@@ -8,8 +8,8 @@ import ./standings { Count, Standings, page_of }
 pub data View { page_size: Count, rivals_each_side: Count }
 
 pub type Replay {
-  both: Shadow,
-  view: View,
+  pub readonly both: Shadow,
+  pub readonly view: View,
   pub readonly compared: Size = 0,
   pub readonly differences: Size = 0,
 }
