@@ -32,7 +32,7 @@ claim never uses Shadow.ask except [Replay.run]
 claim never uses Replay.run except [play]
 
 fn play(options: Options) -> u8 {
-  claim if result == 0 { replay.has_only_agreed() }
+  claim result == if has_unusable_input() { 2 } else if replay.has_only_agreed() { 0 } else { 1 }
 
   // There's one season, which is read from the options' file and played by their rules.
   claim io.reader_or_stdin.calls.size == 1
@@ -88,11 +88,14 @@ spec fn Options.gives(self, rules: Rules) -> Bool {
   rules.best == @best and rules.window == @window
 }
 
+spec fn has_unusable_input() -> Bool {
+  io.reader_or_stdin failed _ or io.Reader.read_line failed _ or commands.parse failed _
+}
+
 // A call's result is none if it failed, and some(none) for a comment or the end of the input.
 spec fn has_run_each_line() -> Bool {
   commands.parse.calls.size == lines_read()
-    and commands.parse never failed
-    and io.Reader.read_line never failed
+    and not has_unusable_input()
     and Replay.run.calls.size == commands.parse.calls.count(call => call.result is some(some(_)))
 }
 

@@ -18,7 +18,7 @@ pub fn Replay.new(rules: Rules, view: View) -> Replay { Replay { both: Shadow.ne
 
 pub fn Replay.run(edit self, line_number: Int, command: Command) {
   claim @differences >= old @differences
-  claim if @differences == old @differences { has_only_agreed() }
+  claim (@differences == old @differences) == has_only_agreed()
 
   // Both sides get this command, and no other.
   claim Shadow.apply.calls.size == Int(command is :change(_))
@@ -73,7 +73,7 @@ fn Replay.audit(edit self, line_number: Int) {
   for at, question in questions {
     invariant every asked in questions[..at] { Shadow.ask(question: asked) called }
     invariant @differences >= earlier
-    invariant if @differences == earlier { has_only_agreed() }
+    invariant (@differences == earlier) == has_only_agreed()
 
     _ = @agree(line_number, report.describe_question(question), @both.ask(question))
   }
