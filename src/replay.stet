@@ -30,6 +30,31 @@ pub fn Replay.run(edit self, line_number: Int, command: Command) {
     :audit => has_asked_everything(old @both.season.standings, old @view)
   }
 
+  // Each difference is printed, with its line, what it's about and both answers.
+  claim after Shadow.apply(_, change) returned answers {
+    answers.tree == answers.go
+      or Console.print(
+        report.difference(line_number, report.describe_change(change), answers)
+      ) called
+  }
+
+  claim after Shadow.ask(_, question) returned answers {
+    answers.tree == answers.go
+      or Console.print(
+        report.difference(line_number, report.describe_question(question), answers)
+      ) called
+  }
+
+  claim before report.difference(_, _, answers) { answers.tree != answers.go }
+
+  // Otherwise a question's answer is printed, and nothing else is.
+  claim command is :audit or Console.print.calls.size <= 1
+  claim after Shadow.ask(_, question) returned answers {
+    command is :audit
+      or answers.tree != answers.go
+      or Console.print(report.labeled(report.describe_question(question), answers.tree)) called
+  }
+
   match command {
     :change(change) => @apply(line_number, change)
     :rank(player) => @answer(line_number, :rank(player))
@@ -74,6 +99,12 @@ fn Replay.audit(edit self, line_number: Int) {
     invariant every asked in questions[..at] { Shadow.ask(question: asked) called }
     invariant @differences >= earlier
     invariant (@differences == earlier) == has_only_agreed()
+    invariant after Shadow.ask(_, asked) returned answers {
+      answers.tree == answers.go
+        or Console.print(
+          report.difference(line_number, report.describe_question(asked), answers)
+        ) called
+    }
 
     _ = @agree(line_number, report.describe_question(question), @both.ask(question))
   }

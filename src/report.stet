@@ -32,6 +32,8 @@ pub fn labeled(label: Str, answer: Answer) -> Text {
 }
 
 pub fn difference(line_number: Int, subject: Str, answers: Answers) -> Text {
+  claim result.starts_with("DIFFERENCE at line {line_number}, ")
+
   tree = labeled("  tree", answers.tree)
   go = labeled("  Go", answers.go)
   "DIFFERENCE at line {line_number}, {subject}\n{tree}\n{go}"
