@@ -60,6 +60,14 @@ fn play(options: Options) -> u8 {
     has_run_each_line() and last io.Reader.read_line returned none
   }
 
+  // The last line has the true counts.
+  claim if result != 2 {
+    last report.summary(compared, differences) returned summary
+      and compared == replay.pairs_compared()
+      and differences == replay.pairs_that_differed()
+      and last Console.print(summary) returned _
+  }
+
   var playing = Replay.new(
     Rules { best: options.best, window: options.window },
     View { page_size: options.page_size, rivals_each_side: options.rivals },
@@ -69,6 +77,10 @@ fn play(options: Options) -> u8 {
   {
     var input = io.reader_or_stdin(options.file?.path())
     while input.read_line() is some(line) {
+      invariant line_number == lines_read() and has_run_each_line()
+      invariant playing.compared == replay.pairs_compared()
+      invariant playing.differences == replay.pairs_that_differed()
+
       line_number += 1
       if commands.parse(line) is some(command) { playing.run(line_number, command) }
     }

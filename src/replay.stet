@@ -17,7 +17,8 @@ pub type Replay {
 pub fn Replay.new(rules: Rules, view: View) -> Replay { Replay { both: Shadow.new(rules), view } }
 
 pub fn Replay.run(edit self, line_number: Int, command: Command) {
-  claim @differences >= old @differences
+  claim @compared == old @compared + pairs_compared()
+  claim @differences == old @differences + pairs_that_differed()
   claim (@differences == old @differences) == has_only_agreed()
 
   // Both sides get this command, and no other.
@@ -74,6 +75,13 @@ pub spec fn has_only_agreed() -> Bool {
     and every Shadow.ask returned answers { answers.tree == answers.go }
 }
 
+pub spec fn pairs_compared() -> Int { Shadow.apply.calls.size + Shadow.ask.calls.size }
+
+pub spec fn pairs_that_differed() -> Int {
+  Shadow.apply.calls.count(call => call.result is some(answers) and answers.tree != answers.go)
+    + Shadow.ask.calls.count(call => call.result is some(answers) and answers.tree != answers.go)
+}
+
 // A change that both sides accept prints nothing.
 fn Replay.apply(edit self, line_number: Int, change: Change) {
   answers = @both.apply(change)
@@ -97,7 +105,8 @@ fn Replay.audit(edit self, line_number: Int) {
   earlier = @differences
   for at, question in questions {
     invariant every asked in questions[..at] { Shadow.ask(question: asked) called }
-    invariant @differences >= earlier
+    invariant @compared == old @compared + pairs_compared()
+    invariant @differences == earlier + pairs_that_differed()
     invariant (@differences == earlier) == has_only_agreed()
     invariant after Shadow.ask(_, asked) returned answers {
       answers.tree == answers.go
