@@ -22,6 +22,14 @@ pub table Problem   | message: LogLine {
 
 // Returns none for a blank line or a comment.
 pub fn parse(line: [u8]) -> Command? {
+  claim if succeeds {
+    if result is some(command) {
+      spells(line.word_list(), command)
+    } else {
+      is_blank_or_comment(line.word_list())
+    }
+  }
+
   text = line.utf8() else fail Problem.not_utf8
   words = text.words().list()
   if words.is_empty() or words[0].starts_with("#") { return none }
@@ -42,6 +50,27 @@ pub fn parse(line: [u8]) -> Command? {
     ["audit"] => :audit
     else => fail Problem.unknown_command
   }
+}
+
+spec fn spells(words: [List<u8>], command: Command) -> Bool {
+  match command {
+    :change(:submit(Submission { id, player, score })) => words.size == 4
+      and words[0] == "submit".bytes
+      and words[1] == id.bytes
+      and words[2] == player.bytes
+      and parsed_int(words[3]) == score
+    :change(:start_day(day)) =>
+      words.size == 2 and words[0] == "day".bytes and parsed_int(words[1]) == day
+    :change(:disqualify(id)) => words == ["disqualify".bytes, id.bytes]
+    :rank(player) => words == ["rank".bytes, player.bytes]
+    :page(number) => words.size == 2 and words[0] == "page".bytes and parsed_int(words[1]) == number
+    :rivals(player) => words == ["rivals".bytes, player.bytes]
+    :audit => words == ["audit".bytes]
+  }
+}
+
+spec fn is_blank_or_comment(words: [List<u8>]) -> Bool {
+  words.is_empty() or words[0].get(0) == '#'
 }
 
 fn parse_score(word: Str) -> Score {

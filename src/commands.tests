@@ -9,6 +9,15 @@ test "each command is read, however its words are spaced" {
   expect parse("audit") == :audit
 }
 
+// The claim on parse would let it refuse every line.
+test "any name and any number in range is accepted" (score: Score, day: Day, page: Count) {
+  name = each("a", "Ann", "#1", "7", "audit", "o'neil-2", "李", "😀")
+  expect parse("submit {name} {name} {score}") is some(:change(:submit(_)))
+  expect parse("day {day}") == :change(:start_day(day))
+  expect parse("page {page}") == :page(page)
+  for word in ["disqualify", "rank", "rivals"] { expect parse("{word} {name}") is not none }
+}
+
 test "blank lines and comments are skipped" {
   expect parse(each("", " \t", "# day 3", "  #x")) is none
 }
