@@ -85,3 +85,70 @@ test "one difference ends the run with 1, even if the later answers agree" with 
     }
   })
 }
+
+test "a difference is still printed if a later line ends the run with 2" with scenarios {
+  with_tool(() => {
+    Legacy.rank.answer_next(1)
+    expect run_command("", input: "# These two lines count.\n\nrank ann\nday -1\n")
+      == CommandResult {
+        exit_code: 2,
+        stdout: "DIFFERENCE at line 3, rank ann\n  tree: unranked\n  Go: 1\n",
+        stderr: "rank-shadow: line 4: a day is a whole number from 0 to 9,223,372,036,854,775,807\n",
+      }
+  })
+}
+
+test "each refusal is printed with its change and its reason" with scenarios {
+  input = opening + "submit a1 di 5\nday 2\ndisqualify d1\ndisqualify a1\ndisqualify a1\n"
+  stdout = """
+    submit a1 di 5: refused, as that id is already in use
+    day 2: refused, as that day has passed
+    disqualify d1: refused, as there's no such result
+    disqualify a1: refused, as that result is already struck out
+    11 answers compared, 0 differences
+
+    """
+
+  with_tool(() => {
+    expect run_command("", input: input) == CommandResult { stdout }
+  })
+}
+
+test "by default a total is the best 3 results of 30 days" with scenarios {
+  input = opening + "submit a4 ann 1\nday 29\npage 1\nday 30\npage 1\n"
+  stdout = """
+    page 1:
+        1  ann  190
+        2  bo   130
+        2  cy   130
+    page 1:
+        1  bo   130
+        1  cy   130
+        3  ann  101
+    11 answers compared, 0 differences
+
+    """
+
+  with_tool(() => {
+    expect run_command("", input: input) == CommandResult { stdout }
+  })
+}
+
+test "by default a page has 10 players, and there are 2 rivals on each side" with scenarios {
+  submissions = "abcdefghijk".char_list().map(name => "submit {name} {name} 5\n").join("")
+  stdout = """
+    page 2:
+        1  k  5
+    rivals f:
+        1  d  5
+        1  e  5
+        1  g  5
+        1  h  5
+    13 answers compared, 0 differences
+
+    """
+
+  with_tool(() => {
+    expect run_command("", input: submissions + "page 2\nrivals f\n") == CommandResult { stdout }
+  })
+}

@@ -116,3 +116,29 @@ test "an audit finds a player that only Go has" {
 
     """
 }
+
+test "an audit goes on past a difference, and counts only its own" {
+  var playing = opening()
+  Legacy.rank.answer_next(3)
+  playing.run(4, :rank("cy"))
+
+  Legacy.rank.answer_next(none)
+  Legacy.rivals.answer_next(some([]))
+  playing.run(5, :audit)
+  expect Stdout.out == """
+    DIFFERENCE at line 4, rank cy
+      tree: 2
+      Go: 3
+    DIFFERENCE at line 5, rank ann
+      tree: 1
+      Go: unranked
+    DIFFERENCE at line 5, rivals ann
+      tree:
+        2  bo  50
+      Go: nobody
+    audit: 9 answers compared, 2 differences
+
+    """
+
+  expect playing.compared == 13 and playing.differences == 3
+}

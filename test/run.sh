@@ -11,6 +11,11 @@ echo 'submit r1 ann' | "$PROGRAM" 2> err || code=$?
 test "$code" = 2
 grep -q 'line 1: expected submit ID PLAYER SCORE' err
 
+# A report that can't be written isn't a success.
+code=0
+"$PROGRAM" season >&- 2> err || code=$?
+test "$code" = 101
+
 # A question is answered as soon as it's asked, while the season is still open.
 mkfifo questions answers
 timeout 60 "$PROGRAM" < questions > answers &
