@@ -91,3 +91,17 @@ test "both leaderboards agree with the model after every step" (
     }
   }
 }
+
+test "both leaderboards expire a result on time, even on the last day that there is" {
+  (last, window) = (Int.max_value(), each(1, 30, 1_000_000_000))
+  var both = Shadow.new(Rules { best: 2, window })
+  expect_both(both.apply(:start_day(last - window)), :accepted)
+  expect_both(both.apply(:submit(Submission { id: "a", player: "ann", score: 9 })), :accepted)
+  expect_both(both.apply(:start_day(last - 1)), :accepted)
+  expect_both(both.ask(:rank("ann")), :rank(1))
+
+  expect_both(both.apply(:start_day(last)), :accepted)
+  expect_both(both.apply(:submit(Submission { id: "b", player: "bo", score: 0 })), :accepted)
+  expect_both(both.ask(:rank("ann")), :unranked)
+  expect_both(both.ask(:rank("bo")), :rank(1))
+}

@@ -32,3 +32,16 @@ awk -v most=$most 'BEGIN {
   print "page 1\npage", most "\naudit"
 }' | "$PROGRAM" --best $most --window $most --page-size $most --rivals $most > out
 grep -qx '    1  ann  2000000000000' out
+
+# 200 players have about 15 eligible results each, with long ties, and are audited every ten days.
+# Each plays daily, and only earlier days' results are disqualified, so all of them are ranked.
+awk 'BEGIN {
+  srand(2)
+  for (day = 0; day < 40; day++) {
+    print "day", day
+    for (p = 0; p < 200; p++) print "submit r" (day * 200 + p), "p" p, int(rand() * 10)
+    if (day > 0) for (i = 0; i < 50; i++) print "disqualify r" int(rand() * day * 200)
+    if (day % 10 == 9) print "audit"
+  }
+}' | "$PROGRAM" --best 6 --window 15 --page-size 7 --rivals 9 > out
+test "$(grep -cx 'audit: 430 answers compared, 0 differences' out)" = 4
