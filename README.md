@@ -42,29 +42,55 @@ reason, and the season goes on. So it does after a difference, which would look 
       Go: 3
 
 The exit code is 0 if the two always agreed, and 1 if they didn't. An option, a file or a line that
-can't be used stops the run with 2.
+can't be used stops the run with 2, even after a difference. Output that can't be written ends it
+with 101.
 
 A million results from 100,000 players take about 10 seconds and 200 MB, plus Go's own memory. At
 that size Go adds 0.1 s to each question. An audit asks two for each player, so it takes 10 seconds
 for 3,000 players, and grows with the square. A change takes time in proportion to `--best`.
 
 ## What's proved
-These are about the tree's side, for any season:
-- A player's rank is one more than the number of players with higher totals, wherever it's shown.
+Of the tree's side, for any season:
+- A player's rank is one more than the number of players with higher totals, in the tree's answer
+  to `rank`, `page` and `rivals` alike.
 - A total is the sum of the player's best results that are neither expired nor struck out, so the
   next best takes the place of one that goes.
 - A result is expired exactly when it's at least `--window` days old.
 - A submission adds just its result, a disqualification strikes out just the one that it names, and
   a refused change does nothing.
+- A change is refused, for that reason, exactly when it reuses an id, goes back a day, or names a
+  result that isn't there or is already struck out.
 - The pages, read in turn, show each ranked player once, by total and then by name.
 - A player's rivals are their neighbors in that order, and never include them.
 - The tree's counts are right, and no node has one side more than three times the weight of the other.
 
-It's also proved that a change that's applied goes to both sides, and that a season ends with 0 only
-if each pair of answers was equal.
+Of the comparison, whatever Go answers:
+- Each side is opened once, with the options' `--best` and `--window`. Questions use their
+  `--page-size` and `--rivals`.
+- A line that's accepted gives the command that it spells, and only a blank line or a comment is
+  skipped. Each command reaches both sides once, before the next line is read.
+- The two answers that are compared are the tree's, as above, and the one that came from Go for
+  that same change or question.
+- An audit compares the rank and the rivals of each player that the tree ranks, and every page up to
+  and including the tree's first empty one.
+- Each difference is printed, by a report that's given its line's number, its change or question
+  and both answers. Equal answers never get that report. If the two agree on a `rank`, `page` or
+  `rivals` line, that answer is printed, and nothing else.
+- A season ends with 2 exactly when its input can't be read or a line is rejected. Otherwise it's
+  played to the end, and the last line is made from the true counts. It then ends with 0 if every
+  pair of answers was equal, and with 1 if not.
 
-## What's only tested
-Nothing is proved about the Go code. It and the tree are tested against a plain model on generated
-seasons, and against each other on long ones. Reading the lines, passing each to the right change or
-question, the reason for a refusal, what an audit asks and all the printing are only tested too.
-The report of differences is tested by planting wrong answers in place of Go's.
+## Where the proofs stop
+- **At Go.** Nothing is proved about leaderboard/, or src/legacy.go, which converts to and from it.
+  They and the tree are tested against a plain model on generated seasons, and against each other on
+  long ones.
+- **At the input.** Reading the command line, its defaults, the 2 for a bad option and splitting the
+  input into lines are only tested. So is which lines are rejected: no proof says that a good line
+  is accepted.
+- **At the words.** It's proved which answers and counts are printed, and that a difference's report
+  begins with DIFFERENCE and its line. How src/report.stet turns the rest into text is only tested,
+  for differences by planting wrong answers in place of Go's. So are the lines for an agreed refusal
+  and for an audit's count, and the 101 for lost output.
+- **At a crash.** It isn't proved that a run finishes. Any index or sum that the compiler can't show
+  to be safe is checked at run time. If such a check fails, or Go crashes, the run stops with a panic,
+  and never with 0.
