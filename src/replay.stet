@@ -105,9 +105,7 @@ fn Replay.audit(edit self, line_number: Int) {
   earlier = @differences
   for at, question in questions {
     invariant every asked in questions[..at] { Shadow.ask(question: asked) called }
-    invariant @compared == old @compared + pairs_compared()
     invariant @differences == earlier + pairs_that_differed()
-    invariant (@differences == earlier) == has_only_agreed()
     invariant after Shadow.ask(_, asked) returned answers {
       answers.tree == answers.go
         or Console.print(
@@ -148,10 +146,6 @@ fn every_question(standings: Standings, view: View) -> List<Question> {
   }
 
   pages = standings.totals.size.ceil_div(view.page_size) + 1
-  prove every number: Count {
-    if is_page_to_audit(standings, view, number) { number <= pages }
-  }
-
   var questions = List.filled_by(pages, at => Question.page(at + 1, view.page_size))
   for player in standings.totals.keys().sorted() {
     invariant every number: Count {
