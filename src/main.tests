@@ -76,6 +76,15 @@ test "input or options that can't be used end the run with 2" with scenarios {
   })
 }
 
+test "a season whose lines end in a bare CR isn't skipped as one comment" with scenarios {
+  with_tool(() => {
+    expect run_command("", input: "# Spring\rsubmit a1 ann 90\raudit\r") == CommandResult {
+      exit_code: 2,
+      stderr: "rank-shadow: line 1: a line has to end with LF or CR LF\n",
+    }
+  })
+}
+
 test "one difference ends the run with 1, even if the later answers agree" with scenarios {
   with_tool(() => {
     Legacy.rank.answer_next(1)
