@@ -22,6 +22,24 @@ test "blank lines and comments are skipped" {
   expect parse(each("", " \t", "# day 3", "  #x")) is none
 }
 
+// Each of Unicode's line breaks, but for the LF at which the input has already been split.
+fn each_line_break() -> Str { each("\r", "\x0b", "\x0c", "\u{85}", "\u{2028}", "\u{2029}") }
+
+test "what looks like two lines is never taken for one" (first: Text, second: Text) {
+  start = each("#", "  # ", "rank ", "submit r1 ")
+  end = each("audit", "disqualify r1", "day 3")
+  expect parse("{start}{first}{each_line_break()}{second}{end}") fails _
+}
+
+test "a spare CR or a page break at either end of a line is harmless" {
+  (before, after) = (each("", "\r", "\x0c"), each("", "\r", "\r ", "\x0c"))
+  expect parse("{before}audit{after}") == :audit
+  expect parse("{before}# audit{after}") is none
+}
+
+// In UTF-8, these share bytes with the line breaks.
+expect parse("# Åsa – 3 × 90… ✨") is none
+
 test "a line with the wrong words is refused" {
   expect parse(
     each("Rank ann", "rank", "rank ann bo", "submit r1 ann", "expire 3")
