@@ -22,7 +22,8 @@ Build it with `stet build`, which needs Go and a C compiler. Keep tmp/main.forei
     23 answers compared, 0 differences
 
 With no file it reads standard input, and answers each line as it comes. Blank lines, and those
-that begin with #, are skipped.
+that begin with #, are skipped. Every line, even a comment, has to be UTF-8. Lines are separated by
+LF or CR LF, and one with any other line break in the middle, such as a bare CR, is rejected.
 
 | Line | What it does |
 |-|-|

@@ -13,12 +13,16 @@ pub type Command =
 
 pub table Problem   | message: LogLine {
   not_utf8          | "the line isn't UTF-8"
+  bad_line_end      | "a line has to end with LF or CR LF"
   control_character | "a word has a control character in it"
   unknown_command   | "expected submit ID PLAYER SCORE, day DAY, disqualify ID, rank PLAYER, page NUMBER, rivals PLAYER or audit"
   bad_score         | "a score is a whole number from 0 to 1,000,000,000"
   bad_day           | "a day is a whole number from 0 to 9,223,372,036,854,775,807"
   bad_page          | "a page is a whole number from 1 to 1,000,000,000"
 }
+
+// An editor may start a new line at any of these, but the input is only split at LF.
+const other_line_breaks: List<Text> = ["\r", "\x0b", "\x0c", "\u{85}", "\u{2028}", "\u{2029}"]
 
 // Returns none for a blank line or a comment.
 pub fn parse(line: [u8]) -> Command? {
@@ -31,6 +35,10 @@ pub fn parse(line: [u8]) -> Command? {
   }
 
   text = line.utf8() else fail Problem.not_utf8
+
+  // This goes for a comment too, which would otherwise hide the commands after the break.
+  if other_line_breaks.any(mark => text.trim().contains(mark)) { fail Problem.bad_line_end }
+
   words = text.words().list()
   if words.is_empty() or words[0].starts_with("#") { return none }
 
