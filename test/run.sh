@@ -25,3 +25,13 @@ read -r answer <&4
 test "$answer" = 'rank ann: 1'
 exec 3>&-
 wait $!
+
+# What's been printed isn't held back during an audit, which would take many minutes at this size.
+awk 'BEGIN { for (i = 1; i <= 30000; i++) print "submit r" i, "p" i, i; print "rank p1\naudit" }' > long
+mkfifo report
+timeout 30 "$PROGRAM" long > report &
+read -r answer < report || answer='nothing'
+kill $! || true
+wait $! || true
+echo "Before the audit ended, it printed: $answer"
+test "$answer" = 'rank p1: 30000'
