@@ -31,6 +31,9 @@ claim never uses Shadow.apply except [Replay.run]
 claim never uses Shadow.ask except [Replay.run]
 claim never uses Replay.run except [play]
 
+// Go can take long to answer, so no output waits in a buffer meanwhile, where Ctrl-C would lose it.
+claim before Shadow.ask(_, _) { replay.has_flushed_each_print() }
+
 fn play(options: Options) -> u8 {
   claim result == if has_unusable_input() { 2 } else if replay.has_only_agreed() { 0 } else { 1 }
 

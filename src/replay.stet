@@ -1,4 +1,5 @@
 // Runs a season's commands on both leaderboards, and prints the answers and any differences.
+import system { Stdout }
 import ./commands { Command }
 import ./report
 import ./season { Change, Rules }
@@ -80,6 +81,10 @@ pub spec fn pairs_compared() -> Int { Shadow.apply.calls.size + Shadow.ask.calls
 pub spec fn pairs_that_differed() -> Int {
   Shadow.apply.calls.count(call => call.result is some(answers) and answers.tree != answers.go)
     + Shadow.ask.calls.count(call => call.result is some(answers) and answers.tree != answers.go)
+}
+
+pub spec fn has_flushed_each_print() -> Bool {
+  after Console.print(_) returned _ { Stdout.flush called }
 }
 
 // A change that both sides accept prints nothing.
