@@ -92,14 +92,14 @@ fn Replay.apply(edit self, line_number: Int, change: Change) {
   answers = @both.apply(change)
   subject = report.describe_change(change)
   if @agree(line_number, subject, answers) and answers.tree is :refused(_) {
-    Console.print(report.labeled(subject, answers.tree))
+    print_now(report.labeled(subject, answers.tree))
   }
 }
 
 fn Replay.answer(edit self, line_number: Int, question: Question) {
   answers = @both.ask(question)
   subject = report.describe_question(question)
-  if @agree(line_number, subject, answers) { Console.print(report.labeled(subject, answers.tree)) }
+  if @agree(line_number, subject, answers) { print_now(report.labeled(subject, answers.tree)) }
 }
 
 // Asks every question that there is, and prints only the answers that differ.
@@ -121,7 +121,7 @@ fn Replay.audit(edit self, line_number: Int) {
     _ = @agree(line_number, report.describe_question(question), @both.ask(question))
   }
 
-  Console.print("audit: {report.summary(questions.size, @differences - earlier)}")
+  print_now("audit: {report.summary(questions.size, @differences - earlier)}")
 }
 
 spec fn has_asked_everything(standings: Standings, view: View) -> Bool {
@@ -172,6 +172,11 @@ fn Replay.agree(edit self, line_number: Int, subject: Str, answers: Answers) -> 
   if answers.tree == answers.go { return true }
 
   @differences += 1
-  Console.print(report.difference(line_number, subject, answers))
+  print_now(report.difference(line_number, subject, answers))
   false
+}
+
+fn print_now(text: Str) {
+  Console.print(text)
+  _ = Stdout.flush()  // If output is lost, the runtime keeps the run from ending with 0.
 }
