@@ -77,6 +77,7 @@ Of the comparison, whatever Go answers:
 - Each difference is printed, by a report that's given its line's number, its change or question
   and both answers. Equal answers never get that report. If the two agree on a `rank`, `page` or
   `rivals` line, that answer is printed, and nothing else.
+- A change that both refuse for the same reason is printed with it. One that both make prints nothing.
 - A season ends with 2 exactly when its input can't be read or a line is rejected. Otherwise it's
   played to the end, and the last line is made from the true counts. It then ends with 0 if every
   pair of answers was equal, and with 1 if not.
@@ -90,8 +91,8 @@ Of the comparison, whatever Go answers:
   is accepted.
 - **At the words.** It's proved which answers and counts are printed, and that a difference's report
   begins with DIFFERENCE and its line. How src/report.stet turns the rest into text is only tested,
-  for differences by planting wrong answers in place of Go's. So are the lines for an agreed refusal
-  and for an audit's count, and the 101 for lost output.
+  for differences by planting wrong answers in place of Go's. So are the line for an audit's count,
+  and the exit codes for lost output.
 - **At a crash.** It isn't proved that a run finishes. Any index or sum that the compiler can't show
   to be safe is checked at run time. If such a check fails, or Go crashes, the run stops with a panic,
   and never with 0.

@@ -57,6 +57,16 @@ pub fn Replay.run(edit self, line_number: Int, command: Command) {
       or Console.print(report.labeled(report.describe_question(question), answers.tree)) called
   }
 
+  // A change that both sides refuse is printed with its reason, and one that both make is silent.
+  claim after Shadow.apply(_, change) returned answers {
+    answers.tree != answers.go
+      or if answers.tree is :accepted {
+        Console.print never called
+      } else {
+        Console.print(report.labeled(report.describe_change(change), answers.tree)) called
+      }
+  }
+
   match command {
     :change(change) => @apply(line_number, change)
     :rank(player) => @answer(line_number, :rank(player))
