@@ -70,6 +70,7 @@ Of the comparison, whatever Go answers:
   `--page-size` and `--rivals`.
 - A line that's accepted gives the command that it spells, and only a blank line or a comment is
   skipped. Each command reaches both sides once, before the next line is read.
+- A line that spells a command is never rejected for its words or its numbers.
 - The two answers that are compared are the tree's, as above, and the one that came from Go for
   that same change or question.
 - An audit compares the rank and the rivals of each player that the tree ranks, and every page up to
@@ -87,8 +88,8 @@ Of the comparison, whatever Go answers:
   They and the tree are tested against a plain model on generated seasons, and against each other on
   long ones.
 - **At the input.** Reading the command line, its defaults, the 2 for a bad option and splitting the
-  input into lines are only tested. So is which lines are rejected: no proof says that a good line
-  is accepted.
+  input into lines are only tested. So is which lines are rejected for their characters: bad UTF-8,
+  a line break or a control character.
 - **At the words.** It's proved which answers and counts are printed, and that a difference's report
   begins with DIFFERENCE and its line. How src/report.stet turns the rest into text is only tested,
   for differences by planting wrong answers in place of Go's. So are the line for an audit's count,

@@ -34,6 +34,12 @@ pub fn parse(line: [u8]) -> Command? {
     }
   }
 
+  // A line that spells a command can only be rejected for the characters that it has.
+  claim if fails and not fails :not_utf8 | :bad_line_end | :control_character {
+    not is_blank_or_comment(line.word_list())
+      and every command: Command { not spells(line.word_list(), command) }
+  }
+
   text = line.utf8() else fail Problem.not_utf8
 
   // This goes for a comment too, which would otherwise hide the commands after the break.
