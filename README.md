@@ -43,8 +43,9 @@ reason, and the season goes on. So it does after a difference, which would look 
       Go: 3
 
 The exit code is 0 if the two always agreed, and 1 if they didn't. An option, a file or a line that
-can't be used stops the run with 2, even after a difference. Output that can't be written ends it
-with 101.
+can't be used stops the run with 2, even after a difference. If output can't be written, a run that
+would have ended with 0 ends with 101, and a 1 or a 2 stands. A closed pipe, as after `| head`, stops
+it with 141.
 
 A million results from 100,000 players take about 10 seconds and 200 MB, plus Go's own memory. At
 that size Go adds 0.1 s to each question. An audit asks two for each player, so it takes 10 seconds

@@ -16,6 +16,11 @@ code=0
 "$PROGRAM" season >&- 2> err || code=$?
 test "$code" = 101
 
+# Nor is one whose reader leaves early.
+awk 'BEGIN { for (i = 0; i < 200000; i++) print "rank ann" }' > ranks
+{ code=0; "$PROGRAM" ranks || code=$?; echo "$code" > code; } | head -n 1 > out
+test "$(cat code)" = 141
+
 # A question is answered as soon as it's asked, while the season is still open.
 mkfifo questions answers
 timeout 60 "$PROGRAM" < questions > answers &
