@@ -10,6 +10,14 @@
 - **What is disqualified?** One result, which is then struck out. There's no ban on a whole player.
 - **Who are the nearest rivals?** The players just above and just below in the standings, 2 on each
   side unless told otherwise, however far away their totals are.
+- **Should a bad line hide a difference's exit code?** The run ends with 2, as the season wasn't
+  finished, though the difference is printed. It could end with 1 instead.
+- **Can "best few" be thousands?** Each change adds up the player's best results again, so 40,000
+  results from one player take 85 seconds if all of them count. A running total would avoid that.
+- **Does a large site need `audit`?** Go sorts everyone twice for each player, which would take hours
+  for 100,000 players. An audit of the pages alone, or of a sample, would be quicker but check less.
+- **Should names be limited?** They may be any length, and may look alike, as with a zero-width space.
+  Every row of a table is padded to its longest name, so one of 100 KB adds that much to each row.
 
 ## Rules that must always hold
 1. My rank is exactly one more than the number of players with higher totals.
@@ -26,3 +34,4 @@
 - A player with no eligible result isn't in the standings. One whose results are all 0 is.
 - A result's id is never free again, even once the result has expired or been struck out.
 - An expired result can still be disqualified, which changes no total.
+- Each answer and difference is written out at once, so a run that's interrupted keeps them.

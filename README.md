@@ -80,6 +80,7 @@ Of the comparison, whatever Go answers:
   and both answers. Equal answers never get that report. If the two agree on a `rank`, `page` or
   `rivals` line, that answer is printed, and nothing else.
 - A change that both refuse for the same reason is printed with it. One that both make prints nothing.
+- Whatever has been printed is flushed before Go is asked another question.
 - A season ends with 2 exactly when its input can't be read or a line is rejected. Otherwise it's
   played to the end, and the last line is made from the true counts. It then ends with 0 if every
   pair of answers was equal, and with 1 if not.
