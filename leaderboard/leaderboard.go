@@ -13,6 +13,7 @@ var (
 	ErrDayHasPassed     = errors.New("that day has passed")
 	ErrNoSuchResult     = errors.New("there's no such result")
 	ErrAlreadyStruckOut = errors.New("that result is already struck out")
+	ErrNotStruckOut     = errors.New("that result isn't struck out")
 )
 
 // A Standing is one player's line in the standings.
@@ -64,7 +65,7 @@ func (b *Board) StartDay(day int) error {
 	return nil
 }
 
-// Disqualify strikes a result out for good.
+// Disqualify strikes a result out, until it's reinstated.
 func (b *Board) Disqualify(id string) error {
 	r, found := b.byID[id]
 	if !found {
@@ -74,6 +75,19 @@ func (b *Board) Disqualify(id string) error {
 		return ErrAlreadyStruckOut
 	}
 	r.struckOut = true
+	return nil
+}
+
+// Reinstate undoes a strike. The result keeps its own day.
+func (b *Board) Reinstate(id string) error {
+	r, found := b.byID[id]
+	if !found {
+		return ErrNoSuchResult
+	}
+	if !r.struckOut {
+		return ErrNotStruckOut
+	}
+	r.struckOut = false
 	return nil
 }
 

@@ -15,7 +15,7 @@ pub table Problem   | message: LogLine {
   not_utf8          | "the line isn't UTF-8"
   bad_line_end      | "a line has to end with LF or CR LF"
   control_character | "a word has a control character in it"
-  unknown_command   | "expected submit ID PLAYER SCORE, day DAY, disqualify ID, rank PLAYER, page NUMBER, rivals PLAYER or audit"
+  unknown_command   | "expected submit ID PLAYER SCORE, day DAY, disqualify ID, reinstate ID, rank PLAYER, page NUMBER, rivals PLAYER or audit"
   bad_score         | "a score is a whole number from 0 to 1,000,000,000"
   bad_day           | "a day is a whole number from 0 to 9,223,372,036,854,775,807"
   bad_page          | "a page is a whole number from 1 to 1,000,000,000"
@@ -58,6 +58,7 @@ pub fn parse(line: [u8]) -> Command? {
       :change(:submit(Submission { id, player, score: parse_score(score) }))
     ["day", day] => :change(:start_day(parse_day(day)))
     ["disqualify", id] => :change(:disqualify(id))
+    ["reinstate", id] => :change(:reinstate(id))
     ["rank", player] => :rank(player)
     ["page", number] => :page(parse_page(number))
     ["rivals", player] => :rivals(player)
@@ -76,6 +77,7 @@ spec fn spells(words: [List<u8>], command: Command) -> Bool {
     :change(:start_day(day)) =>
       words.size == 2 and words[0] == "day".bytes and parsed_int(words[1]) == day
     :change(:disqualify(id)) => words == ["disqualify".bytes, id.bytes]
+    :change(:reinstate(id)) => words == ["reinstate".bytes, id.bytes]
     :rank(player) => words == ["rank".bytes, player.bytes]
     :page(number) => words.size == 2 and words[0] == "page".bytes and parsed_int(words[1]) == number
     :rivals(player) => words == ["rivals".bytes, player.bytes]

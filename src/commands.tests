@@ -3,6 +3,7 @@ test "each command is read, however its words are spaced" {
     == :change(:submit(Submission { id: "r1", player: "zoë", score: 1_000_000_000 }))
   expect parse("day 9223372036854775807") == :change(:start_day(Int.max_value()))
   expect parse("disqualify r1") == :change(:disqualify("r1"))
+  expect parse("reinstate r1") == :change(:reinstate("r1"))
   expect parse("rank #1fan") == :rank("#1fan")
   expect parse("page 1") == :page(1)
   expect parse("rivals ann") == :rivals("ann")
@@ -15,7 +16,9 @@ test "any name and any number in range is accepted" (score: Score, day: Day, pag
   expect parse("submit {name} {name} {score}") is some(:change(:submit(_)))
   expect parse("day {day}") == :change(:start_day(day))
   expect parse("page {page}") == :page(page)
-  for word in ["disqualify", "rank", "rivals"] { expect parse("{word} {name}") is not none }
+  for word in ["disqualify", "reinstate", "rank", "rivals"] {
+    expect parse("{word} {name}") is not none
+  }
 }
 
 test "blank lines and comments are skipped" {

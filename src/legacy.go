@@ -11,6 +11,7 @@ var refusals = map[error]Refusal{
 	leaderboard.ErrDayHasPassed:     RefusalDayHasPassed,
 	leaderboard.ErrNoSuchResult:     RefusalNoSuchResult,
 	leaderboard.ErrAlreadyStruckOut: RefusalAlreadyStruckOut,
+	leaderboard.ErrNotStruckOut:     RefusalNotStruckOut,
 }
 
 func BoardOpen(rules Rules) *Board {
@@ -26,6 +27,8 @@ func (b *Board) Apply(change Change) *Refusal {
 		err = b.inner.StartDay(c.Value)
 	case ChangeDisqualify:
 		err = b.inner.Disqualify(c.ID)
+	case ChangeReinstate:
+		err = b.inner.Reinstate(c.ID)
 	default:
 		panic("a kind of change that the leaderboard doesn't have")
 	}

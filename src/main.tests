@@ -161,3 +161,28 @@ test "by default a page has 10 players, and there are 2 rivals on each side" wit
     expect run_command("", input: submissions + "page 2\nrivals f\n") == CommandResult { stdout }
   })
 }
+
+test "only a strike can be undone, and the result can be struck out again" with scenarios {
+  input = opening + """
+    reinstate a1
+    reinstate zz
+    disqualify a1
+    reinstate a1
+    rank ann
+    disqualify a1
+    rank ann
+    """
+
+  stdout = """
+    reinstate a1: refused, as that result isn't struck out
+    reinstate zz: refused, as there's no such result
+    rank ann: 1
+    rank ann: 3
+    13 answers compared, 0 differences
+
+    """
+
+  with_tool(() => {
+    expect run_command("", input: input) == CommandResult { stdout }
+  })
+}

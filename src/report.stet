@@ -9,6 +9,7 @@ pub fn describe_change(change: Change) -> Text {
     :submit(submission) => "submit {submission.id} {submission.player} {submission.score}"
     :start_day(day) => "day {day}"
     :disqualify(id) => "disqualify {id}"
+    :reinstate(id) => "reinstate {id}"
   }
 }
 

@@ -5,13 +5,14 @@ import ./store { Day, Result, Store, Submission }
 // A total is the sum of a player's `best` results from the last `window` days, today included.
 pub data Rules { best: Count, window: Count }
 
-pub type Change = submit(Submission) | start_day(Day) | disqualify(id: Text)
+pub type Change = submit(Submission) | start_day(Day) | disqualify(id: Text) | reinstate(id: Text)
 
 pub table Refusal    | reason: Str {
   id_in_use          | "that id is already in use"
   day_has_passed     | "that day has passed"
   no_such_result     | "there's no such result"
   already_struck_out | "that result is already struck out"
+  not_struck_out     | "that result isn't struck out"
 }
 
 pub type Season {
@@ -56,6 +57,7 @@ pub fn Season.apply(edit self, change: Change) -> Refusal? {
     :submit(submission) => @submit(submission)
     :start_day(day) => @start_day(day)
     :disqualify(id) => @disqualify(id)
+    :reinstate(id) => @reinstate(id)
   }
 }
 
@@ -64,8 +66,9 @@ pub spec fn Season.refusal_of(self, change: Change) -> Refusal? {
   match change {
     :submit(submission) if @has_result(submission.id) => :id_in_use
     :start_day(day) if day < @today => :day_has_passed
-    :disqualify(id) if not @has_result(id) => :no_such_result
+    :disqualify(id) | :reinstate(id) if not @has_result(id) => :no_such_result
     :disqualify(id) if @has_struck_out(id) => :already_struck_out
+    :reinstate(id) if not @has_struck_out(id) => :not_struck_out
     else => none
   }
 }
@@ -86,6 +89,7 @@ pub spec fn Season.follows(self, earlier: Season, change: Change) -> Bool {
       @today == earlier.today and after == before + [Result { submission, day: @today }]
     :start_day(day) => @today == day and only_expiry_differs(before, after)
     :disqualify(id) => @today == earlier.today and only_struck_out(before, after, id)
+    :reinstate(id) => @today == earlier.today and only_reinstated(before, after, id)
   }
 }
 
@@ -118,6 +122,25 @@ fn Season.disqualify(edit self, id: Str) -> Refusal? {
 spec fn only_struck_out(before: [Result], after: [Result], id: Str) -> Bool {
   after.size == before.size and every at, each in before {
     after[at] == Result { ..each, is_struck_out: each.is_struck_out or each.submission.id == id }
+  }
+}
+
+fn Season.reinstate(edit self, id: Str) -> Refusal? {
+  claim (result is none)
+    == (old @store.results).any(each => each.submission.id == id and each.is_struck_out)
+  claim only_reinstated(old @store.results, @store.results, id)
+
+  at = @store.find(id) else return :no_such_result
+  if not @store.results[at].is_struck_out { return :not_struck_out }
+  @store.reinstate(at)
+  player = @store.results[at].submission.player
+  @standings.set(player, @store.total(player, @rules.best))
+  none
+}
+
+spec fn only_reinstated(before: [Result], after: [Result], id: Str) -> Bool {
+  after.size == before.size and every at, each in before {
+    after[at] == Result { ..each, is_struck_out: each.is_struck_out and each.submission.id != id }
   }
 }
 

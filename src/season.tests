@@ -55,3 +55,19 @@ test "each refusal has its reason" {
   expect season.apply(:disqualify("a1")) == :already_struck_out
   expect season.apply(submission_of("a1", "ann", 90)) == :id_in_use
 }
+
+test "a reinstated result counts again, and expires when it always would have" {
+  var season = opening()
+  expect season.apply(:disqualify("a1")) is none and season.apply(:start_day(6)) is none
+  expect season.apply(:reinstate("a1")) is none
+  expect season.standings.totals.get("ann") == 160
+  expect season.apply(:start_day(7)) is none
+  expect season.standings.totals.get("ann") == 100
+}
+
+test "a result that expired while it was struck out doesn't come back" {
+  var season = opening()
+  expect season.apply(:disqualify("a1")) is none and season.apply(:start_day(7)) is none
+  expect season.apply(:reinstate("a1")) is none
+  expect season.standings.totals.get("ann") == 100
+}

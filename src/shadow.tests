@@ -20,6 +20,11 @@ fn Model.apply(edit self, change: Change) -> Answer {
       if @played[at].is_struck_out { return :refused(:already_struck_out) }
       @played[at].is_struck_out = true
     }
+    :reinstate(id) => {
+      at = @played.find_where(earlier => earlier.id == id) else return :refused(:no_such_result)
+      if not @played[at].is_struck_out { return :refused(:not_struck_out) }
+      @played[at].is_struck_out = false
+    }
   }
 
   :accepted
@@ -58,7 +63,7 @@ type Player = Int where 0 <= it < 8
 type Id = Int where 0 <= it < 40
 type Points = Int where 0 <= it <= 3
 type Days = Int where -1 <= it <= 2
-type Step = play(List<(Id, Player, Points)>) | wait(Days) | disqualify(Id)
+type Step = play(List<(Id, Player, Points)>) | wait(Days) | disqualify(Id) | reinstate(Id)
 
 fn Step.changes(self, today: Int) -> List<Change> {
   match self {
@@ -69,6 +74,7 @@ fn Step.changes(self, today: Int) -> List<Change> {
     }))
     :wait(days) => [:start_day(max(today + days, 0))]
     :disqualify(id) => [:disqualify("{id}")]
+    :reinstate(id) => [:reinstate("{id}")]
   }
 }
 

@@ -107,6 +107,17 @@ pub fn Store.strike_out(edit self, at: Size) {
   @results[at].is_struck_out = true
 }
 
+pub fn Store.reinstate(edit self, at: Size) {
+  require at < @results.size, @results[at].is_struck_out
+  claim @results
+    == (old @results).with_item_at(at, Result { ..(old @results)[at], is_struck_out: false })
+
+  @results[at].is_struck_out = false
+  if @results[at].is_expired { return }
+  submission = @results[at].submission
+  @by_player.get_or_insert(submission.player, Scores.new()).add(submission.score)
+}
+
 // A result can both expire and be struck out, and its score must go only once.
 fn withdraw(edit by_player: Map<Text, Scores>, leaving: Result) {
   proved require if leaving.is_eligible_for(leaving.submission.player) {
