@@ -14,7 +14,14 @@ var (
 	ErrNoSuchResult     = errors.New("there's no such result")
 	ErrAlreadyStruckOut = errors.New("that result is already struck out")
 	ErrNotStruckOut     = errors.New("that result isn't struck out")
+	ErrNoSuchPlayer     = errors.New("there's no such player")
+	ErrPlayerBanned     = errors.New("that player is banned")
+	ErrAlreadyBanned    = errors.New("that player is already banned")
+	ErrNotBanned        = errors.New("that player isn't banned")
 )
+
+// UntilLifted is the length of a ban that doesn't end by itself.
+const UntilLifted = 0
 
 // A Standing is one player's line in the standings.
 type Standing struct {
@@ -30,19 +37,32 @@ type result struct {
 	struckOut bool
 }
 
+type ban struct {
+	since int
+	days  int
+}
+
 // A Board holds one season's results. Questions may run together, but a change has to run alone.
 type Board struct {
-	best    int
-	window  int
-	today   int
-	results []*result
-	byID    map[string]*result
+	best     int
+	window   int
+	today    int
+	results  []*result
+	byID     map[string]*result
+	byPlayer map[string][]*result
+	bans     map[string]ban // A ban stays here after it has run its time.
 }
 
 // New returns an empty board on day 0. A player's total is the sum of their best results from the
 // last window days, today included.
 func New(best, window int) *Board {
-	return &Board{best: best, window: window, byID: map[string]*result{}}
+	return &Board{
+		best:     best,
+		window:   window,
+		byID:     map[string]*result{},
+		byPlayer: map[string][]*result{},
+		bans:     map[string]ban{},
+	}
 }
 
 // Submit records a result for today.
@@ -50,9 +70,13 @@ func (b *Board) Submit(id, player string, score int) error {
 	if _, found := b.byID[id]; found {
 		return ErrIDInUse
 	}
+	if b.IsBanned(player) {
+		return ErrPlayerBanned
+	}
 	r := &result{player: player, score: score, day: b.today}
 	b.results = append(b.results, r)
 	b.byID[id] = r
+	b.byPlayer[player] = append(b.byPlayer[player], r)
 	return nil
 }
 
@@ -91,7 +115,37 @@ func (b *Board) Reinstate(id string) error {
 	return nil
 }
 
-// Rank returns a player's rank, or false if they have no eligible result.
+// Ban takes a player out of the standings for some days, today included, or UntilLifted.
+func (b *Board) Ban(player string, days int) error {
+	if len(b.byPlayer[player]) == 0 {
+		return ErrNoSuchPlayer
+	}
+	if b.IsBanned(player) {
+		return ErrAlreadyBanned
+	}
+	b.bans[player] = ban{since: b.today, days: days}
+	return nil
+}
+
+// Unban lifts a player's ban.
+func (b *Board) Unban(player string) error {
+	if len(b.byPlayer[player]) == 0 {
+		return ErrNoSuchPlayer
+	}
+	if !b.IsBanned(player) {
+		return ErrNotBanned
+	}
+	delete(b.bans, player)
+	return nil
+}
+
+// IsBanned reports whether a player is banned today.
+func (b *Board) IsBanned(player string) bool {
+	latest, found := b.bans[player]
+	return found && (latest.days == UntilLifted || b.today-latest.since < latest.days)
+}
+
+// Rank returns a player's rank, or false if they're banned or have no eligible result.
 func (b *Board) Rank(player string) (int, bool) {
 	all := b.standings()
 	at, found := find(all, player)
@@ -107,8 +161,8 @@ func (b *Board) Page(number, size int) []Standing {
 	return all[min((number-1)*size, len(all)):min(number*size, len(all))]
 }
 
-// Rivals returns the players just above and just below one, or false if they have no eligible
-// result.
+// Rivals returns the players just above and just below one, or false if they're banned or have no
+// eligible result.
 func (b *Board) Rivals(player string, eachSide int) ([]Standing, bool) {
 	all := b.standings()
 	at, found := find(all, player)
@@ -124,8 +178,8 @@ func (b *Board) Rivals(player string, eachSide int) ([]Standing, bool) {
 	return rivals, true
 }
 
-// standings lists everyone who has an eligible result, best first. Players who tie share a rank,
-// and are listed by name.
+// standings lists everyone who has an eligible result and isn't banned, best first. Players who tie
+// share a rank, and are listed by name.
 func (b *Board) standings() []Standing {
 	eligible := map[string][]int{}
 	for _, r := range b.results {
@@ -136,6 +190,9 @@ func (b *Board) standings() []Standing {
 
 	all := make([]Standing, 0, len(eligible))
 	for player, scores := range eligible {
+		if b.IsBanned(player) {
+			continue
+		}
 		sort.Sort(sort.Reverse(sort.IntSlice(scores)))
 		total := 0
 		for _, score := range scores[:min(b.best, len(scores))] {

@@ -15,9 +15,10 @@ pub table Problem   | message: LogLine {
   not_utf8          | "the line isn't UTF-8"
   bad_line_end      | "a line has to end with LF or CR LF"
   control_character | "a word has a control character in it"
-  unknown_command   | "expected submit ID PLAYER SCORE, day DAY, disqualify ID, reinstate ID, rank PLAYER, page NUMBER, rivals PLAYER or audit"
+  unknown_command   | "expected submit ID PLAYER SCORE, day DAY, disqualify ID, reinstate ID, ban PLAYER [DAYS], unban PLAYER, rank PLAYER, page NUMBER, rivals PLAYER or audit"
   bad_score         | "a score is a whole number from 0 to 1,000,000,000"
   bad_day           | "a day is a whole number from 0 to 9,223,372,036,854,775,807"
+  bad_ban_days      | "a ban's days are a whole number from 1 to 1,000,000,000"
   bad_page          | "a page is a whole number from 1 to 1,000,000,000"
 }
 
@@ -59,6 +60,9 @@ pub fn parse(line: [u8]) -> Command? {
     ["day", day] => :change(:start_day(parse_day(day)))
     ["disqualify", id] => :change(:disqualify(id))
     ["reinstate", id] => :change(:reinstate(id))
+    ["ban", player] => :change(:ban(player, none))
+    ["ban", player, days] => :change(:ban(player, parse_ban_days(days)))
+    ["unban", player] => :change(:unban(player))
     ["rank", player] => :rank(player)
     ["page", number] => :page(parse_page(number))
     ["rivals", player] => :rivals(player)
@@ -78,6 +82,12 @@ spec fn spells(words: [List<u8>], command: Command) -> Bool {
       words.size == 2 and words[0] == "day".bytes and parsed_int(words[1]) == day
     :change(:disqualify(id)) => words == ["disqualify".bytes, id.bytes]
     :change(:reinstate(id)) => words == ["reinstate".bytes, id.bytes]
+    :change(:ban(player, none)) => words == ["ban".bytes, player.bytes]
+    :change(:ban(player, some(days))) => words.size == 3
+      and words[0] == "ban".bytes
+      and words[1] == player.bytes
+      and parsed_int(words[2]) == days
+    :change(:unban(player)) => words == ["unban".bytes, player.bytes]
     :rank(player) => words == ["rank".bytes, player.bytes]
     :page(number) => words.size == 2 and words[0] == "page".bytes and parsed_int(words[1]) == number
     :rivals(player) => words == ["rivals".bytes, player.bytes]
@@ -95,6 +105,10 @@ fn parse_score(word: Str) -> Score {
 
 fn parse_day(word: Str) -> Day {
   Day.of(word.to_int() else fail Problem.bad_day) else fail Problem.bad_day
+}
+
+fn parse_ban_days(word: Str) -> Count {
+  Count.of(word.to_int() else fail Problem.bad_ban_days) else fail Problem.bad_ban_days
 }
 
 fn parse_page(word: Str) -> Count {

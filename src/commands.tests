@@ -4,6 +4,9 @@ test "each command is read, however its words are spaced" {
   expect parse("day 9223372036854775807") == :change(:start_day(Int.max_value()))
   expect parse("disqualify r1") == :change(:disqualify("r1"))
   expect parse("reinstate r1") == :change(:reinstate("r1"))
+  expect parse("ban cy") == :change(:ban("cy", none))
+  expect parse("ban cy 1000000000") == :change(:ban("cy", 1_000_000_000))
+  expect parse("unban cy") == :change(:unban("cy"))
   expect parse("rank #1fan") == :rank("#1fan")
   expect parse("page 1") == :page(1)
   expect parse("rivals ann") == :rivals("ann")
@@ -16,7 +19,7 @@ test "any name and any number in range is accepted" (score: Score, day: Day, pag
   expect parse("submit {name} {name} {score}") is some(:change(:submit(_)))
   expect parse("day {day}") == :change(:start_day(day))
   expect parse("page {page}") == :page(page)
-  for word in ["disqualify", "reinstate", "rank", "rivals"] {
+  for word in ["disqualify", "reinstate", "ban", "unban", "rank", "rivals"] {
     expect parse("{word} {name}") is not none
   }
 }
@@ -47,6 +50,7 @@ test "a line with the wrong words is refused" {
   expect parse(
     each("Rank ann", "rank", "rank ann bo", "submit r1 ann", "expire 3")
   ) fails :unknown_command
+  expect parse(each("ban", "ban cy 3 4", "unban cy 3", "reinstate")) fails :unknown_command
   expect parse([0xff]) fails :not_utf8
   expect parse(each("rank \x1b[2J", "rank a\0b")) fails :control_character
 }
@@ -55,6 +59,7 @@ test "a number that's out of range is refused" {
   expect parse("submit r1 ann {each("-1", "1000000001", "1.5", "ten")}") fails :bad_score
   expect parse("day {each("-1", "9223372036854775808")}") fails :bad_day
   expect parse("page {each("0", "1000000001")}") fails :bad_page
+  expect parse("ban cy {each("0", "-1", "1000000001", "1.5", "ever")}") fails :bad_ban_days
 }
 
 test "no line causes a panic" (line: List<u8>) {

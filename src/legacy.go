@@ -12,6 +12,10 @@ var refusals = map[error]Refusal{
 	leaderboard.ErrNoSuchResult:     RefusalNoSuchResult,
 	leaderboard.ErrAlreadyStruckOut: RefusalAlreadyStruckOut,
 	leaderboard.ErrNotStruckOut:     RefusalNotStruckOut,
+	leaderboard.ErrNoSuchPlayer:     RefusalNoSuchPlayer,
+	leaderboard.ErrPlayerBanned:     RefusalPlayerBanned,
+	leaderboard.ErrAlreadyBanned:    RefusalAlreadyBanned,
+	leaderboard.ErrNotBanned:        RefusalNotBanned,
 }
 
 func BoardOpen(rules Rules) *Board {
@@ -29,6 +33,14 @@ func (b *Board) Apply(change Change) *Refusal {
 		err = b.inner.Disqualify(c.ID)
 	case ChangeReinstate:
 		err = b.inner.Reinstate(c.ID)
+	case ChangeBan:
+		days := leaderboard.UntilLifted
+		if c.Days != nil {
+			days = *c.Days
+		}
+		err = b.inner.Ban(c.Player, days)
+	case ChangeUnban:
+		err = b.inner.Unban(c.Player)
 	default:
 		panic("a kind of change that the leaderboard doesn't have")
 	}
@@ -42,25 +54,30 @@ func (b *Board) Apply(change Change) *Refusal {
 	return &refusal
 }
 
-func (b *Board) Rank(player string) *Int {
+func (b *Board) Rank(player string) LookupInt {
+	if b.inner.IsBanned(player) {
+		return LookupIntBanned{}
+	}
 	rank, found := b.inner.Rank(player)
 	if !found {
-		return nil
+		return LookupIntUnranked{}
 	}
-	return &rank
+	return LookupIntFound{Value: rank}
 }
 
 func (b *Board) Page(number Int, size Int) []Row {
 	return toRows(b.inner.Page(number, size))
 }
 
-func (b *Board) Rivals(player string, eachSide Int) *[]Row {
+func (b *Board) Rivals(player string, eachSide Int) LookupListRow {
+	if b.inner.IsBanned(player) {
+		return LookupListRowBanned{}
+	}
 	rivals, found := b.inner.Rivals(player, eachSide)
 	if !found {
-		return nil
+		return LookupListRowUnranked{}
 	}
-	rows := toRows(rivals)
-	return &rows
+	return LookupListRowFound{Value: toRows(rivals)}
 }
 
 func toRows(standings []leaderboard.Standing) []Row {

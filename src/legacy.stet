@@ -1,5 +1,5 @@
 // The older Go leaderboard, which is in the folder leaderboard/. legacy.go answers this port.
-import ./season { Change, Refusal, Rules }
+import ./season { Change, Lookup, Refusal, Rules }
 import ./standings { Count, Row }
 
 pub foreign type Board
@@ -7,7 +7,7 @@ pub foreign type Board
 pub port Legacy {
   Board.open(rules: Rules) -> Board
   Board.apply(edit self, change: Change) -> Refusal?
-  Board.rank(self, player: Str) readonly -> Int?
+  Board.rank(self, player: Str) readonly -> Lookup<Int>
   Board.page(self, number: Count, size: Count) readonly -> List<Row>
-  Board.rivals(self, player: Str, each_side: Count) readonly -> List<Row>?
+  Board.rivals(self, player: Str, each_side: Count) readonly -> Lookup<List<Row>>
 }

@@ -22,11 +22,11 @@ fn opening() -> Board {
 
 test "Go answers each kind of question" {
   board = opening()
-  expect board.rank("cy") == 2 and board.rank("di") is none
+  expect board.rank("cy") == :found(2) and board.rank("di") is :unranked
   expect board.page(1, 2) == [row(1, "ann", 160), row(2, "bo", 130)]
   expect board.page(1_000_000_000, 1_000_000_000).is_empty()
-  expect board.rivals("bo", 1) == some([row(1, "ann", 160), row(2, "cy", 130)])
-  expect board.rivals("di", 1) is none
+  expect board.rivals("bo", 1) == :found([row(1, "ann", 160), row(2, "cy", 130)])
+  expect board.rivals("di", 1) is :unranked
 }
 
 test "Go replaces a result that's struck out, and drops one that has expired" {

@@ -87,7 +87,7 @@ test "a season whose lines end in a bare CR isn't skipped as one comment" with s
 
 test "one difference ends the run with 1, even if the later answers agree" with scenarios {
   with_tool(() => {
-    Legacy.rank.answer_next(1)
+    Legacy.rank.answer_next(:found(1))
     expect run_command("", input: "rank ann\nrank ann\n") == CommandResult {
       exit_code: 1,
       stdout: "DIFFERENCE at line 1, rank ann\n  tree: unranked\n  Go: 1\nrank ann: unranked\n2 answers compared, 1 difference\n",
@@ -97,7 +97,7 @@ test "one difference ends the run with 1, even if the later answers agree" with 
 
 test "a difference is still printed if a later line ends the run with 2" with scenarios {
   with_tool(() => {
-    Legacy.rank.answer_next(1)
+    Legacy.rank.answer_next(:found(1))
     expect run_command("", input: "# These two lines count.\n\nrank ann\nday -1\n")
       == CommandResult {
         exit_code: 2,
@@ -184,5 +184,84 @@ test "only a strike can be undone, and the result can be struck out again" with 
 
   with_tool(() => {
     expect run_command("", input: input) == CommandResult { stdout }
+  })
+}
+
+test "a ban, an unban or a banned player's submission is refused for the first reason"
+    with scenarios {
+  input = """
+    ban cy
+    unban cy
+    submit c1 cy 50
+    unban cy
+    ban cy
+    ban cy 3
+    submit c1 cy 60
+    submit c2 cy 70
+    unban cy
+    submit c2 cy 5
+    page 1
+    """
+
+  stdout = """
+    ban cy: refused, as there's no such player
+    unban cy: refused, as there's no such player
+    unban cy: refused, as that player isn't banned
+    ban cy 3: refused, as that player is already banned
+    submit c1 cy 60: refused, as that id is already in use
+    submit c2 cy 70: refused, as that player is banned
+    page 1:
+        1  cy  55
+    11 answers compared, 0 differences
+
+    """
+
+  with_tool(() => {
+    expect run_command("", input: input) == CommandResult { stdout }
+  })
+}
+
+test "a ban ends by itself, and a lifted one has no bearing on the next" with scenarios {
+  input = """
+    submit c1 cy 50
+    day 2
+    ban cy 3
+    day 4
+    rank cy
+    day 5
+    rank cy
+    ban cy 2
+    unban cy
+    ban cy 10
+    day 8
+    rank cy
+    day 20
+    rank cy
+    unban cy
+    """
+
+  stdout = """
+    rank cy: banned
+    rank cy: 1
+    rank cy: banned
+    rank cy: 1
+    unban cy: refused, as that player isn't banned
+    15 answers compared, 0 differences
+
+    """
+
+  with_tool(() => {
+    expect run_command("", input: input) == CommandResult { stdout }
+  })
+}
+
+test "a ban of 0 days is a bad line" with scenarios {
+  with_tool(() => {
+    expect run_command("", input: "submit c1 cy 50\nrank cy\nban cy 0\nrank cy\n")
+      == CommandResult {
+        exit_code: 2,
+        stdout: "rank cy: 1\n",
+        stderr: "rank-shadow: line 3: a ban's days are a whole number from 1 to 1,000,000,000\n",
+      }
   })
 }

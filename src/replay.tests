@@ -21,7 +21,7 @@ fn opening() -> Replay {
 
 test "a differing rank is reported, and the season goes on" {
   var playing = opening()
-  Legacy.rank.answer_next(3)
+  Legacy.rank.answer_next(:found(3))
   playing.run(4, :rank("cy"))
   playing.run(5, :rank("cy"))
   expect Stdout.out == "DIFFERENCE at line 4, rank cy\n  tree: 2\n  Go: 3\nrank cy: 2\n"
@@ -48,12 +48,13 @@ test "rivals that differ in any way are reported" {
   var playing = opening()
   Legacy.rivals.answer_next(
     each(
-      none,
-      some([]),
-      some([row(3, "bo", 50)]),
-      some([row(2, "Bo", 50)]),
-      some([row(2, "bo", 51)]),
-      some([row(2, "bo", 50), row(2, "bo", 50)]),
+      :unranked,
+      :banned,
+      :found([]),
+      :found([row(3, "bo", 50)]),
+      :found([row(2, "Bo", 50)]),
+      :found([row(2, "bo", 51)]),
+      :found([row(2, "bo", 50), row(2, "bo", 50)]),
     )
   )
 
@@ -76,6 +77,14 @@ test "a change that only one side makes is reported, and so is what follows from
       Go: 1
 
     """
+}
+
+test "a ban that Go loses is reported" {
+  var playing = opening()
+  Legacy.apply.answer_next(none)
+  playing.run(4, :change(:ban("ann", 3)))
+  playing.run(5, :rank("ann"))
+  expect Stdout.out == "DIFFERENCE at line 5, rank ann\n  tree: banned\n  Go: 1\n"
 }
 
 test "an audit asks Go for every page, rank and list of rivals" {
@@ -119,11 +128,11 @@ test "an audit finds a player that only Go has" {
 
 test "an audit goes on past a difference, and counts only its own" {
   var playing = opening()
-  Legacy.rank.answer_next(3)
+  Legacy.rank.answer_next(:found(3))
   playing.run(4, :rank("cy"))
 
-  Legacy.rank.answer_next(none)
-  Legacy.rivals.answer_next(some([]))
+  Legacy.rank.answer_next(:unranked)
+  Legacy.rivals.answer_next(:found([]))
   playing.run(5, :audit)
   expect Stdout.out == """
     DIFFERENCE at line 4, rank cy

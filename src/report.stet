@@ -10,6 +10,9 @@ pub fn describe_change(change: Change) -> Text {
     :start_day(day) => "day {day}"
     :disqualify(id) => "disqualify {id}"
     :reinstate(id) => "reinstate {id}"
+    :ban(player, none) => "ban {player}"
+    :ban(player, some(days)) => "ban {player} {days}"
+    :unban(player) => "unban {player}"
   }
 }
 
@@ -26,6 +29,7 @@ pub fn labeled(label: Str, answer: Answer) -> Text {
     :accepted => "{label}: accepted"
     :refused(refusal) => "{label}: refused, as {refusal.reason}"
     :unranked => "{label}: unranked"
+    :banned => "{label}: banned"
     :rank(rank) => "{label}: {rank}"
     :rows([]) => "{label}: nobody"
     :rows(rows) => "{label}:\n{table_of(rows)}"

@@ -1,11 +1,22 @@
-// A season so far. Each change goes to the store, and then moves the players that it touched.
-import ./standings { Count, Standings }
+// A season so far. Each change goes to the store or the bans, and then moves the players that it
+// touched.
+import ./bans { Ban, Bans }
+import ./standings { Count, Row, Standings }
 import ./store { Day, Result, Store, Submission }
 
 // A total is the sum of a player's `best` results from the last `window` days, today included.
 pub data Rules { best: Count, window: Count }
 
-pub type Change = submit(Submission) | start_day(Day) | disqualify(id: Text) | reinstate(id: Text)
+pub type Change =
+  | submit(Submission)
+  | start_day(Day)
+  | disqualify(id: Text)
+  | reinstate(id: Text)
+  | ban(player: Text, days: Count?)
+  | unban(player: Text)
+
+// What's found about a player in the standings, or why they aren't there.
+pub type Lookup<T> = found(T) | unranked | banned
 
 pub table Refusal    | reason: Str {
   id_in_use          | "that id is already in use"
@@ -13,22 +24,31 @@ pub table Refusal    | reason: Str {
   no_such_result     | "there's no such result"
   already_struck_out | "that result is already struck out"
   not_struck_out     | "that result isn't struck out"
+  no_such_player     | "there's no such player"
+  player_banned      | "that player is banned"
+  already_banned     | "that player is already banned"
+  not_banned         | "that player isn't banned"
 }
 
 pub type Season {
   pub readonly rules: Rules,
   pub readonly standings: Standings,
+  pub readonly bans: Bans,
   store: Store,
   today: Day,
   expired: Size,  // Results expire in the order that they came, so these are the first few.
 }
-  claim totals_are_right(@standings, @store, @rules.best)
+  claim totals_are_right(@standings, @store, @bans, @rules.best)
   claim every each in @store.results { each.is_expired == (@today - each.day >= @rules.window) }
   claim every each in @store.results { each.day <= @today }
   claim is_queue(@store.results, @expired)
+  claim every _, ban in @bans.by_player { not ban.is_over(@today) }
 
-spec fn totals_are_right(standings: Standings, store: Store, best: Count) -> Bool {
-  every player: Text { store.is_total(player, best, standings.totals.get(player)) }
+spec fn totals_are_right(standings: Standings, store: Store, bans: Bans, best: Count) -> Bool {
+  every player: Text {
+    total = standings.totals.get(player)
+    if bans.has(player) { total is none } else { store.is_total(player, best, total) }
+  }
 }
 
 // The results are oldest first, and just the first `expired` of them have expired.
@@ -42,8 +62,16 @@ spec fn is_queue(results: [Result], expired: Int) -> Bool {
 
 pub fn Season.new(rules: Rules) -> Season {
   claim result.rules == rules and result.today == 0 and result.store.results.is_empty()
+  claim result.bans.by_player.is_empty()
 
-  Season { rules, standings: Standings.new(), store: Store.new(), today: 0, expired: 0 }
+  Season {
+    rules,
+    standings: Standings.new(),
+    bans: Bans.new(),
+    store: Store.new(),
+    today: 0,
+    expired: 0,
+  }
 }
 
 // Returns none if the change was made.
@@ -58,19 +86,39 @@ pub fn Season.apply(edit self, change: Change) -> Refusal? {
     :start_day(day) => @start_day(day)
     :disqualify(id) => @disqualify(id)
     :reinstate(id) => @reinstate(id)
+    :ban(player, days) => @ban(player, days)
+    :unban(player) => @unban(player)
   }
+}
+
+pub fn Season.rank(self, player: Str) -> Lookup<Int> {
+  if @bans.has(player) { return :banned }
+  :found(@standings.rank(player) else return :unranked)
+}
+
+pub fn Season.rivals(self, player: Str, each_side: Count) -> Lookup<List<Row>> {
+  if @bans.has(player) { return :banned }
+  :found(@standings.rivals(player, each_side) else return :unranked)
 }
 
 // Why this change has to be refused, or none if it has to be made.
 pub spec fn Season.refusal_of(self, change: Change) -> Refusal? {
   match change {
     :submit(submission) if @has_result(submission.id) => :id_in_use
+    :submit(submission) if @bans.has(submission.player) => :player_banned
     :start_day(day) if day < @today => :day_has_passed
     :disqualify(id) | :reinstate(id) if not @has_result(id) => :no_such_result
     :disqualify(id) if @has_struck_out(id) => :already_struck_out
     :reinstate(id) if not @has_struck_out(id) => :not_struck_out
+    :ban(player, _) | :unban(player) if not @knows(player) => :no_such_player
+    :ban(player, _) if @bans.has(player) => :already_banned
+    :unban(player) if not @bans.has(player) => :not_banned
     else => none
   }
+}
+
+pub spec fn Season.knows(self, player: Text) -> Bool {
+  @store.results.any(each => each.submission.player == player)
 }
 
 spec fn Season.has_result(self, id: Text) -> Bool {
@@ -84,23 +132,34 @@ spec fn Season.has_struck_out(self, id: Text) -> Bool {
 // This is the earlier season with just this change made.
 pub spec fn Season.follows(self, earlier: Season, change: Change) -> Bool {
   (before, after) = (earlier.store.results, @store.results)
-  @rules == earlier.rules and match change {
+  @rules == earlier.rules and bans_follow(earlier.bans, @bans, change, @today) and match change {
     :submit(submission) =>
       @today == earlier.today and after == before + [Result { submission, day: @today }]
     :start_day(day) => @today == day and only_expiry_differs(before, after)
     :disqualify(id) => @today == earlier.today and only_struck_out(before, after, id)
     :reinstate(id) => @today == earlier.today and only_reinstated(before, after, id)
+    :ban(_, _) | :unban(_) => @today == earlier.today and after == before
+  }
+}
+
+spec fn bans_follow(before: Bans, after: Bans, change: Change, today: Day) -> Bool {
+  match change {
+    :ban(player, days) => after.only_changes(before, player, Ban { since: today, days })
+    :unban(player) => after.only_changes(before, player, none)
+    :start_day(day) => only_ended_bans_differ(before, after, day)
+    :submit(_) | :disqualify(_) | :reinstate(_) => identical(after, before)
   }
 }
 
 fn Season.submit(edit self, submission: Submission) -> Refusal? {
   claim (result is none)
-    == not (old @store.results).any(each => each.submission.id == submission.id)
+    == (not (old self).has_result(submission.id) and not @bans.has(submission.player))
   claim if result is none {
     @store.results == old @store.results + [Result { submission, day: @today }]
   }
 
   if @store.find(submission.id) is not none { return :id_in_use }
+  if @bans.has(submission.player) { return :player_banned }
   @store.add(submission, @today)
   @standings.set(submission.player, @store.total(submission.player, @rules.best))
   none
@@ -115,7 +174,7 @@ fn Season.disqualify(edit self, id: Str) -> Refusal? {
   if @store.results[at].is_struck_out { return :already_struck_out }
   @store.strike_out(at)
   player = @store.results[at].submission.player
-  @standings.set(player, @store.total(player, @rules.best))
+  @standings.set(player, standing_total(@store, @bans, player, @rules.best))
   none
 }
 
@@ -134,7 +193,7 @@ fn Season.reinstate(edit self, id: Str) -> Refusal? {
   if not @store.results[at].is_struck_out { return :not_struck_out }
   @store.reinstate(at)
   player = @store.results[at].submission.player
-  @standings.set(player, @store.total(player, @rules.best))
+  @standings.set(player, standing_total(@store, @bans, player, @rules.best))
   none
 }
 
@@ -144,14 +203,31 @@ spec fn only_reinstated(before: [Result], after: [Result], id: Str) -> Bool {
   }
 }
 
+fn Season.ban(edit self, player: Str, days: Count?) -> Refusal? {
+  if not @store.knows(player) { return :no_such_player }
+  if @bans.has(player) { return :already_banned }
+  @bans.add(player, Ban { since: @today, days })
+  @standings.set(player, none)
+  none
+}
+
+fn Season.unban(edit self, player: Str) -> Refusal? {
+  if not @store.knows(player) { return :no_such_player }
+  if not @bans.has(player) { return :not_banned }
+  @bans.lift(player)
+  @standings.set(player, @store.total(player, @rules.best))
+  none
+}
+
 fn Season.start_day(edit self, day: Day) -> Refusal? {
   claim (result is none) == (day >= old @today), @today == max(day, old @today)
   claim only_expiry_differs(old @store.results, @store.results)
+  claim only_ended_bans_differ(old @bans, @bans, day)
 
   if day < @today { return :day_has_passed }
   @today = day
   while @store.results.get(@expired) is some(oldest) and day - oldest.day >= @rules.window {
-    invariant totals_are_right(@standings, @store, @rules.best)
+    invariant totals_are_right(@standings, @store, @bans, @rules.best)
     invariant is_queue(@store.results, @expired)
     invariant only_expiry_differs(old @store.results, @store.results)
     invariant every each in @store.results {
@@ -160,11 +236,32 @@ fn Season.start_day(edit self, day: Day) -> Refusal? {
 
     player = oldest.submission.player
     @store.expire(@expired)
-    @standings.set(player, @store.total(player, @rules.best))
+    @standings.set(player, standing_total(@store, @bans, player, @rules.best))
     @expired += 1
   }
 
+  while @bans.lift_next_ended(day) is some(player) {
+    invariant totals_are_right(@standings, @store, @bans, @rules.best)
+    invariant only_ended_bans_differ(old @bans, @bans, day)
+
+    @standings.set(player, @store.total(player, @rules.best))
+  }
+
   none
+}
+
+// A banned player's results can change, and that mustn't put them back in the standings.
+fn standing_total(store: Store, bans: Bans, player: Str, best: Count) -> Int? {
+  if bans.has(player) { none } else { store.total(player, best) }
+}
+
+spec fn only_ended_bans_differ(before: Bans, after: Bans, today: Day) -> Bool {
+  every player: Text {
+    after.by_player.get(player) == before.by_player.get(player)
+      or (not after.has(player)
+        and before.by_player.get(player) is some(ban)
+        and ban.is_over(today))
+  }
 }
 
 spec fn only_expiry_differs(before: [Result], after: [Result]) -> Bool {

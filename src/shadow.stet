@@ -1,14 +1,14 @@
 // Gives every change and question to both leaderboards, and returns what each one said.
 import ./legacy { Board }
-import ./season { Change, Refusal, Rules, Season }
-import ./standings { Count, Row, Standings, neighbors_of, page_of }
+import ./season { Change, Lookup, Refusal, Rules, Season }
+import ./standings { Count, Row, neighbors_of, page_of }
 
 pub type Question =
   | rank(player: Text)
   | page(number: Count, size: Count)
   | rivals(player: Text, each_side: Count)
 
-pub type Answer = accepted | refused(Refusal) | unranked | rank(Int) | rows(List<Row>)
+pub type Answer = accepted | refused(Refusal) | unranked | banned | rank(Int) | rows(List<Row>)
 
 pub data Answers { tree: Answer, go: Answer }
 
@@ -37,19 +37,21 @@ pub fn Shadow.apply(edit self, change: Change) -> Answers {
 }
 
 pub fn Shadow.ask(self, question: Question) -> Answers {
-  claim is_right(@season.standings, question, result.tree)
+  claim is_right(@season, question, result.tree)
   claim go_said(question, result.go)
   claim Board.rank.calls.size + Board.page.calls.size + Board.rivals.calls.size == 1
 
-  tree = @season.standings
   match question {
-    :rank(player) => Answers { tree: of_rank(tree.rank(player)), go: of_rank(@board.rank(player)) }
+    :rank(player) => Answers {
+      tree: of_rank(@season.rank(player)),
+      go: of_rank(@board.rank(player)),
+    }
     :page(number, size) => Answers {
-      tree: :rows(tree.page(number, size)),
+      tree: :rows(@season.standings.page(number, size)),
       go: :rows(@board.page(number, size)),
     }
     :rivals(player, each_side) => Answers {
-      tree: of_rivals(tree.rivals(player, each_side)),
+      tree: of_rivals(@season.rivals(player, each_side)),
       go: of_rivals(@board.rivals(player, each_side)),
     }
   }
@@ -59,18 +61,28 @@ fn of_refusal(refusal: Refusal?) -> Answer {
   if refusal is some(reason) { :refused(reason) } else { :accepted }
 }
 
-fn of_rank(rank: Int?) -> Answer {
-  if rank is some(place) { :rank(place) } else { :unranked }
+fn of_rank(rank: Lookup<Int>) -> Answer {
+  match rank {
+    :found(place) => :rank(place)
+    :unranked => :unranked
+    :banned => :banned
+  }
 }
 
-fn of_rivals(rivals: List<Row>?) -> Answer {
-  if rivals is some(rows) { :rows(rows) } else { :unranked }
+fn of_rivals(rivals: Lookup<List<Row>>) -> Answer {
+  match rivals {
+    :found(rows) => :rows(rows)
+    :unranked => :unranked
+    :banned => :banned
+  }
 }
 
 // The answer is the one that the site's rules give to this question.
-spec fn is_right(tree: Standings, question: Question, answer: Answer) -> Bool {
+spec fn is_right(season: Season, question: Question, answer: Answer) -> Bool {
+  tree = season.standings
   entries = tree.entries()
   match question {
+    :rank(player) | :rivals(player, _) if season.bans.has(player) => answer is :banned
     :rank(player) | :rivals(player, _) if not tree.totals.has(player) => answer is :unranked
     :rank(player) => answer is :rank(rank)
       and tree.totals.get(player) is some(mine)
@@ -104,10 +116,20 @@ spec fn Answer.gives_refusal(self, refusal: Refusal?) -> Bool {
   if self is :refused(reason) { refusal == reason } else { self is :accepted and refusal is none }
 }
 
-spec fn Answer.gives_rank(self, rank: Int?) -> Bool {
-  if self is :rank(place) { rank == place } else { self is :unranked and rank is none }
+spec fn Answer.gives_rank(self, rank: Lookup<Int>) -> Bool {
+  match self {
+    :rank(place) => rank == :found(place)
+    :unranked => rank is :unranked
+    :banned => rank is :banned
+    else => false
+  }
 }
 
-spec fn Answer.gives_rivals(self, rivals: List<Row>?) -> Bool {
-  if self is :rows(rows) { rivals == some(rows) } else { self is :unranked and rivals is none }
+spec fn Answer.gives_rivals(self, rivals: Lookup<List<Row>>) -> Bool {
+  match self {
+    :rows(rows) => rivals == :found(rows)
+    :unranked => rivals is :unranked
+    :banned => rivals is :banned
+    else => false
+  }
 }

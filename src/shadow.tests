@@ -3,16 +3,26 @@ import ./standings { Entry }
 import ./store { Submission }
 
 type Played { id: Text, player: Text, score: Int, day: Int, is_struck_out: Bool = false }
-type Model { best: Int, window: Int, today: Int = 0, played: List<Played> = [] }
+
+type Model {
+  best: Int,
+  window: Int,
+  today: Int = 0,
+  played: List<Played> = [],
+  banned: Map<Text, Int?> = Map(),  // with the days that are left, if the ban ends by itself
+}
 
 fn Model.apply(edit self, change: Change) -> Answer {
   match change {
     :submit(Submission { id, player, score }) => {
       if @played.any(earlier => earlier.id == id) { return :refused(:id_in_use) }
+      if @banned.has(player) { return :refused(:player_banned) }
       @played.push(Played { id, player, score, day: @today })
     }
     :start_day(day) => {
       if day < @today { return :refused(:day_has_passed) }
+      for player, left in copy @banned { @banned[player] = left.map(days => days - (day - @today)) }
+      @banned.retain((_, left) => left is not some(days) or days > 0)
       @today = day
     }
     :disqualify(id) => {
@@ -25,13 +35,22 @@ fn Model.apply(edit self, change: Change) -> Answer {
       if not @played[at].is_struck_out { return :refused(:not_struck_out) }
       @played[at].is_struck_out = false
     }
+    :ban(player, _) | :unban(player) if not @played.any(one => one.player == player) =>
+      return :refused(:no_such_player)
+    :ban(player, days) => {
+      if @banned.has(player) { return :refused(:already_banned) }
+      @banned[player] = days
+    }
+    :unban(player) => if @banned.swap_remove(player) is none { return :refused(:not_banned) }
   }
 
   :accepted
 }
 
 fn Model.rows(self) -> List<Row> {
-  eligible = @played.filter(one => not one.is_struck_out and one.day + @window > @today)
+  eligible = @played.filter(
+    one => not one.is_struck_out and one.day + @window > @today and not @banned.has(one.player)
+  )
   entries = eligible.group_by(one => one.player).map((player, own) => Entry {
     player,
     total: own.map(one => one.score).sorted().last_items(@best).sum(),
@@ -45,6 +64,7 @@ fn Model.rows(self) -> List<Row> {
 fn Model.ask(self, question: Question) -> Answer {
   rows = @rows()
   match question {
+    :rank(player) | :rivals(player, _) if @banned.has(player) => :banned
     :rank(player) =>
       :rank((rows.first_where(row => row.entry.player == player) else return :unranked).rank)
     :page(number, size) => :rows(copy rows.chunks(size).get(number - 1) else [])
@@ -63,18 +83,36 @@ type Player = Int where 0 <= it < 8
 type Id = Int where 0 <= it < 40
 type Points = Int where 0 <= it <= 3
 type Days = Int where -1 <= it <= 2
-type Step = play(List<(Id, Player, Points)>) | wait(Days) | disqualify(Id) | reinstate(Id)
 
-fn Step.changes(self, today: Int) -> List<Change> {
+type Step =
+  | play(List<(Id, Player, Points)>)
+  | wait(Days)
+  | disqualify(Id)
+  | reinstate(Id)
+  // strikes out or reinstates each of their results, as few ids come up twice
+  | reverse_all(Player)
+  | ban(Player, Few?)
+  | unban(Player)
+
+fn Step.changes(self, model: Model) -> List<Change> {
   match self {
     :play(games) => games.map(((id, player, score)) => Change.submit(Submission {
       id: "{id}",
       player: players[player],
       score,
     }))
-    :wait(days) => [:start_day(max(today + days, 0))]
+    :wait(days) => [:start_day(max(model.today + days, 0))]
     :disqualify(id) => [:disqualify("{id}")]
     :reinstate(id) => [:reinstate("{id}")]
+    :reverse_all(player) => model.played
+      .filter(one => one.player == players[player])
+      .map(one => if one.is_struck_out {
+        Change.reinstate(one.id)
+      } else {
+        Change.disqualify(one.id)
+      })
+    :ban(player, days) => [:ban(players[player], days)]
+    :unban(player) => [:unban(players[player])]
   }
 }
 
@@ -90,7 +128,7 @@ test "both leaderboards agree with the model after every step" (
 ) {
   var both = Shadow.new(Rules { best, window }), model = Model { best, window }
   for step in steps {
-    for change in step.changes(model.today) { expect_both(both.apply(change), model.apply(change)) }
+    for change in step.changes(model) { expect_both(both.apply(change), model.apply(change)) }
     for at, player in players {
       questions: List<Question> = [:rank(player), :rivals(player, size), :page(at + 1, size)]
       for question in questions { expect_both(both.ask(question), model.ask(question)) }
@@ -109,5 +147,27 @@ test "both leaderboards expire a result on time, even on the last day that there
   expect_both(both.apply(:start_day(last)), :accepted)
   expect_both(both.apply(:submit(Submission { id: "b", player: "bo", score: 0 })), :accepted)
   expect_both(both.ask(:rank("ann")), :unranked)
+  expect_both(both.ask(:rank("bo")), :rank(1))
+}
+
+test "a ban can end on the last day that there is, or outlast it" {
+  (last, days) = (Int.max_value(), each(1, 30, 999_999_999))
+  var both = Shadow.new(Rules { best: 2, window: 1_000_000_000 })
+  changes: List<Change> = [
+    :start_day(last - days),
+    :submit(Submission { id: "a", player: "ann", score: 1 }),
+    :submit(Submission { id: "b", player: "bo", score: 9 }),
+    :ban("ann", days),
+    :ban("bo", days + 1),
+    :start_day(last - 1),
+  ]
+
+  for change in changes { expect_both(both.apply(change), :accepted) }
+  expect_both(both.ask(:rank("ann")), :banned)
+
+  expect_both(both.apply(:start_day(last)), :accepted)
+  expect_both(both.ask(:rank("ann")), :rank(1))
+  expect_both(both.ask(:rank("bo")), :banned)
+  expect_both(both.apply(:unban("bo")), :accepted)
   expect_both(both.ask(:rank("bo")), :rank(1))
 }

@@ -21,6 +21,9 @@ pub type Store {
   claim every id, at in @positions { at < @results.size and @results[at].submission.id == id }
   claim every at, each in @results { @positions.get(each.submission.id) == at }
   claim every player: Text {
+    @by_player.has(player) == @results.any(each => each.submission.player == player)
+  }
+  claim every player: Text {
     every score: Score {
       scores_in(@by_player, player).count_of(score)
         == @results.count(each => each.gives(player, score))
@@ -70,6 +73,12 @@ pub fn Store.find(self, id: Str) -> Size? {
   }
 
   @positions.get(id)
+}
+
+pub fn Store.knows(self, player: Str) -> Bool {
+  claim result == @results.any(each => each.submission.player == player)
+
+  @by_player.has(player)
 }
 
 pub fn Store.total(self, player: Str, best: Count) -> Int? {
