@@ -4,6 +4,7 @@ package leaderboard
 
 import (
 	"errors"
+	"slices"
 	"sort"
 )
 
@@ -30,7 +31,27 @@ type Standing struct {
 	Total  int
 }
 
+// A Status says whether a result counts toward its player's total, or why it doesn't.
+type Status int
+
+const (
+	StruckOut Status = iota
+	Expired
+	Withheld
+	Counted
+	Spare
+)
+
+// A Listed is one line in the list of a player's results.
+type Listed struct {
+	ID     string
+	Score  int
+	Day    int
+	Status Status
+}
+
 type result struct {
+	id        string
 	player    string
 	score     int
 	day       int
@@ -73,7 +94,7 @@ func (b *Board) Submit(id, player string, score int) error {
 	if b.IsBanned(player) {
 		return ErrPlayerBanned
 	}
-	r := &result{player: player, score: score, day: b.today}
+	r := &result{id: id, player: player, score: score, day: b.today}
 	b.results = append(b.results, r)
 	b.byID[id] = r
 	b.byPlayer[player] = append(b.byPlayer[player], r)
@@ -178,12 +199,49 @@ func (b *Board) Rivals(player string, eachSide int) ([]Standing, bool) {
 	return rivals, true
 }
 
+// Results lists all of a player's results, by highest score, then latest day, then id.
+func (b *Board) Results(player string) []Listed {
+	own := slices.Clone(b.byPlayer[player]) // Other questions may be reading the original.
+	sort.Slice(own, func(i, j int) bool {
+		if own[i].score != own[j].score {
+			return own[i].score > own[j].score
+		}
+		if own[i].day != own[j].day {
+			return own[i].day > own[j].day
+		}
+		return own[i].id < own[j].id
+	})
+
+	listed := make([]Listed, len(own))
+	banned, counted := b.IsBanned(player), 0
+	for i, r := range own {
+		status := Spare
+		switch {
+		case r.struckOut:
+			status = StruckOut
+		case !b.isRecent(r):
+			status = Expired
+		case banned:
+			status = Withheld
+		case counted < b.best:
+			status = Counted
+			counted++
+		}
+		listed[i] = Listed{ID: r.id, Score: r.score, Day: r.day, Status: status}
+	}
+	return listed
+}
+
+func (b *Board) isRecent(r *result) bool {
+	return r.day > b.today-b.window
+}
+
 // standings lists everyone who has an eligible result and isn't banned, best first. Players who tie
 // share a rank, and are listed by name.
 func (b *Board) standings() []Standing {
 	eligible := map[string][]int{}
 	for _, r := range b.results {
-		if !r.struckOut && r.day > b.today-b.window {
+		if !r.struckOut && b.isRecent(r) {
 			eligible[r.player] = append(eligible[r.player], r.score)
 		}
 	}

@@ -9,13 +9,14 @@ pub type Command =
   | rank(player: Text)
   | page(number: Count)
   | rivals(player: Text)
+  | results(player: Text)
   | audit
 
 pub table Problem   | message: LogLine {
   not_utf8          | "the line isn't UTF-8"
   bad_line_end      | "a line has to end with LF or CR LF"
   control_character | "a word has a control character in it"
-  unknown_command   | "expected submit ID PLAYER SCORE, day DAY, disqualify ID, reinstate ID, ban PLAYER [DAYS], unban PLAYER, rank PLAYER, page NUMBER, rivals PLAYER or audit"
+  unknown_command   | "expected submit ID PLAYER SCORE, day DAY, disqualify ID, reinstate ID, ban PLAYER [DAYS], unban PLAYER, rank PLAYER, page NUMBER, rivals PLAYER, results PLAYER or audit"
   bad_score         | "a score is a whole number from 0 to 1,000,000,000"
   bad_day           | "a day is a whole number from 0 to 9,223,372,036,854,775,807"
   bad_ban_days      | "a ban's days are a whole number from 1 to 1,000,000,000"
@@ -66,6 +67,7 @@ pub fn parse(line: [u8]) -> Command? {
     ["rank", player] => :rank(player)
     ["page", number] => :page(parse_page(number))
     ["rivals", player] => :rivals(player)
+    ["results", player] => :results(player)
     ["audit"] => :audit
     else => fail Problem.unknown_command
   }
@@ -91,6 +93,7 @@ spec fn spells(words: [List<u8>], command: Command) -> Bool {
     :rank(player) => words == ["rank".bytes, player.bytes]
     :page(number) => words.size == 2 and words[0] == "page".bytes and parsed_int(words[1]) == number
     :rivals(player) => words == ["rivals".bytes, player.bytes]
+    :results(player) => words == ["results".bytes, player.bytes]
     :audit => words == ["audit".bytes]
   }
 }

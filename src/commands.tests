@@ -10,6 +10,7 @@ test "each command is read, however its words are spaced" {
   expect parse("rank #1fan") == :rank("#1fan")
   expect parse("page 1") == :page(1)
   expect parse("rivals ann") == :rivals("ann")
+  expect parse("results ann") == :results("ann")
   expect parse("audit") == :audit
 }
 
@@ -19,7 +20,7 @@ test "any name and any number in range is accepted" (score: Score, day: Day, pag
   expect parse("submit {name} {name} {score}") is some(:change(:submit(_)))
   expect parse("day {day}") == :change(:start_day(day))
   expect parse("page {page}") == :page(page)
-  for word in ["disqualify", "reinstate", "ban", "unban", "rank", "rivals"] {
+  for word in ["disqualify", "reinstate", "ban", "unban", "rank", "rivals", "results"] {
     expect parse("{word} {name}") is not none
   }
 }

@@ -18,6 +18,14 @@ var refusals = map[error]Refusal{
 	leaderboard.ErrNotBanned:        RefusalNotBanned,
 }
 
+var statuses = map[leaderboard.Status]Status{
+	leaderboard.StruckOut: StatusStruckOut,
+	leaderboard.Expired:   StatusExpired,
+	leaderboard.Withheld:  StatusWithheld,
+	leaderboard.Counted:   StatusCounted,
+	leaderboard.Spare:     StatusSpare,
+}
+
 func BoardOpen(rules Rules) *Board {
 	return &Board{leaderboard.New(rules.Best, rules.Window)}
 }
@@ -78,6 +86,15 @@ func (b *Board) Rivals(player string, eachSide Int) LookupListRow {
 		return LookupListRowUnranked{}
 	}
 	return LookupListRowFound{Value: toRows(rivals)}
+}
+
+func (b *Board) Results(player string) []Listed {
+	results := b.inner.Results(player)
+	listed := make([]Listed, len(results))
+	for i, r := range results {
+		listed[i] = Listed{ID: r.ID, Score: r.Score, Day: r.Day, Status: statuses[r.Status]}
+	}
+	return listed
 }
 
 func toRows(standings []leaderboard.Standing) []Row {

@@ -1,4 +1,5 @@
 // The older Go leaderboard, which is in the folder leaderboard/. legacy.go answers this port.
+import ./listing { Listed }
 import ./season { Change, Lookup, Refusal, Rules }
 import ./standings { Count, Row }
 
@@ -10,4 +11,5 @@ pub port Legacy {
   Board.rank(self, player: Str) readonly -> Lookup<Int>
   Board.page(self, number: Count, size: Count) readonly -> List<Row>
   Board.rivals(self, player: Str, each_side: Count) readonly -> Lookup<List<Row>>
+  Board.results(self, player: Str) readonly -> List<Listed>
 }

@@ -265,3 +265,85 @@ test "a ban of 0 days is a bad line" with scenarios {
       }
   })
 }
+
+test "results are listed by score, day and id, with why each counts or doesn't" with scenarios {
+  input = """
+    submit a1 ann 100
+    day 3
+    submit a2 ann 90
+    day 12
+    submit a10 ann 90
+    disqualify a1
+    results ann
+    submit a9 ann 90
+    day 33
+    results ann
+    results zed
+    """
+
+  stdout = """
+    results ann:
+        a1   100  day 0   struck out
+        a10   90  day 12  counted
+        a2    90  day 3   spare
+    results ann:
+        a1   100  day 0   struck out
+        a10   90  day 12  counted
+        a9    90  day 12  spare
+        a2    90  day 3   expired
+    results zed: none
+    11 answers compared, 0 differences
+
+    """
+
+  with_tool(() => {
+    expect run_command("--best 1", input: input) == CommandResult { stdout }
+  })
+}
+
+test "a reinstated result keeps its day, and one that's too old stays expired" with scenarios {
+  input = """
+    submit a1 ann 90
+    day 2
+    submit a2 ann 40
+    submit b1 bo 60
+    reinstate a1
+    reinstate zz
+    disqualify a1
+    rank ann
+    day 6
+    reinstate a1
+    rank ann
+    day 7
+    rank ann
+    disqualify a1
+    reinstate a1
+    results ann
+    """
+
+  stdout = """
+    reinstate a1: refused, as that result isn't struck out
+    reinstate zz: refused, as there's no such result
+    rank ann: 2
+    rank ann: 1
+    rank ann: 2
+    results ann:
+        a1  90  day 0  expired
+        a2  40  day 2  counted
+    16 answers compared, 0 differences
+
+    """
+
+  with_tool(() => {
+    expect run_command("--best 1 --window 7", input: input) == CommandResult { stdout }
+  })
+}
+
+test "the message for an unknown command names them all" with scenarios {
+  with_tool(() => {
+    expect run_command("", input: "appeal a1\n") == CommandResult {
+      exit_code: 2,
+      stderr: "rank-shadow: line 1: expected submit ID PLAYER SCORE, day DAY, disqualify ID, reinstate ID, ban PLAYER [DAYS], unban PLAYER, rank PLAYER, page NUMBER, rivals PLAYER, results PLAYER or audit\n",
+    }
+  })
+}

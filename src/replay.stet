@@ -29,6 +29,7 @@ pub fn Replay.run(edit self, line_number: Int, command: Command) {
     :rank(player) => has_asked_only(:rank(player))
     :page(number) => has_asked_only(:page(number, old @view.page_size))
     :rivals(player) => has_asked_only(:rivals(player, old @view.rivals_each_side))
+    :results(player) => has_asked_only(:results(player))
     :audit => has_asked_everything(old @both.season.standings, old @view)
   }
 
@@ -72,6 +73,7 @@ pub fn Replay.run(edit self, line_number: Int, command: Command) {
     :rank(player) => @answer(line_number, :rank(player))
     :page(number) => @answer(line_number, :page(number, @view.page_size))
     :rivals(player) => @answer(line_number, :rivals(player, @view.rivals_each_side))
+    :results(player) => @answer(line_number, :results(player))
     :audit => @audit(line_number)
   }
 }

@@ -1,6 +1,7 @@
 // The two leaderboards agree, so these tests plant a wrong answer in place of one of Go's.
 import system { FakeStdout }
 import ./legacy { Legacy }
+import ./listing { Listed }
 import ./standings { Entry, Row }
 import ./store { Submission }
 
@@ -75,6 +76,20 @@ test "a change that only one side makes is reported, and so is what follows from
     DIFFERENCE at line 5, rank ann
       tree: unranked
       Go: 1
+
+    """
+}
+
+test "a result that's marked differently is reported" {
+  var playing = opening()
+  Legacy.results.answer_next([Listed { id: "r0", score: 90, day: 0, status: :spare }])
+  playing.run(4, :results("ann"))
+  expect Stdout.out == """
+    DIFFERENCE at line 4, results ann
+      tree:
+        r0  90  day 0  counted
+      Go:
+        r0  90  day 0  spare
 
     """
 }

@@ -1,5 +1,6 @@
 // The words that the command prints.
 import unicode
+import ./listing { Listed }
 import ./season { Change }
 import ./shadow { Answer, Answers, Question }
 import ./standings { Row }
@@ -21,6 +22,7 @@ pub fn describe_question(question: Question) -> Text {
     :rank(player) => "rank {player}"
     :page(number, _) => "page {number}"
     :rivals(player, _) => "rivals {player}"
+    :results(player) => "results {player}"
   }
 }
 
@@ -32,7 +34,9 @@ pub fn labeled(label: Str, answer: Answer) -> Text {
     :banned => "{label}: banned"
     :rank(rank) => "{label}: {rank}"
     :rows([]) => "{label}: nobody"
-    :rows(rows) => "{label}:\n{table_of(rows)}"
+    :rows(rows) => "{label}:\n{table_of_rows(rows)}"
+    :results([]) => "{label}: none"
+    :results(listed) => "{label}:\n{table_of_results(listed)}"
   }
 }
 
@@ -48,8 +52,15 @@ pub fn summary(compared: Int, differences: Int) -> Text {
   "{compared.with_noun("answer", "answers")} compared, {differences.with_noun("difference", "differences")}"
 }
 
-fn table_of(rows: [Row]) -> Text {
+fn table_of_rows(rows: [Row]) -> Text {
   cells: List<List<Text>> = rows.map(row => ["{row.rank}", row.entry.player, "{row.entry.total}"])
-  lines = unicode.format_table(cells, [:right, :left, :right])
-  lines.lines().map(line => "    {line}").join("\n")
+  indented(unicode.format_table(cells, [:right, :left, :right]))
 }
+
+fn table_of_results(listed: [Listed]) -> Text {
+  cells: List<List<Text>> =
+    listed.map(each => [each.id, "{each.score}", "day {each.day}", each.status.label])
+  indented(unicode.format_table(cells, [:left, :right, :left, :left]))
+}
+
+fn indented(lines: Str) -> Text { lines.lines().map(line => "    {line}").join("\n") }

@@ -1,6 +1,7 @@
 // A season so far. Each change goes to the store or the bans, and then moves the players that it
 // touched.
 import ./bans { Ban, Bans }
+import ./listing { Listed }
 import ./standings { Count, Row, Standings }
 import ./store { Day, Result, Store, Submission }
 
@@ -99,6 +100,11 @@ pub fn Season.rank(self, player: Str) -> Lookup<Int> {
 pub fn Season.rivals(self, player: Str, each_side: Count) -> Lookup<List<Row>> {
   if @bans.has(player) { return :banned }
   :found(@standings.rivals(player, each_side) else return :unranked)
+}
+
+// The list is empty only for a player who isn't known.
+pub fn Season.results(self, player: Str) -> List<Listed> {
+  listing.of(@store.results_of(player), @bans.has(player), @rules.best)
 }
 
 // Why this change has to be refused, or none if it has to be made.

@@ -1,5 +1,6 @@
 // Gives every change and question to both leaderboards, and returns what each one said.
 import ./legacy { Board }
+import ./listing { Listed }
 import ./season { Change, Lookup, Refusal, Rules, Season }
 import ./standings { Count, Row, neighbors_of, page_of }
 
@@ -7,8 +8,16 @@ pub type Question =
   | rank(player: Text)
   | page(number: Count, size: Count)
   | rivals(player: Text, each_side: Count)
+  | results(player: Text)
 
-pub type Answer = accepted | refused(Refusal) | unranked | banned | rank(Int) | rows(List<Row>)
+pub type Answer =
+  | accepted
+  | refused(Refusal)
+  | unranked
+  | banned
+  | rank(Int)
+  | rows(List<Row>)
+  | results(List<Listed>)
 
 pub data Answers { tree: Answer, go: Answer }
 
@@ -39,7 +48,11 @@ pub fn Shadow.apply(edit self, change: Change) -> Answers {
 pub fn Shadow.ask(self, question: Question) -> Answers {
   claim is_right(@season, question, result.tree)
   claim go_said(question, result.go)
-  claim Board.rank.calls.size + Board.page.calls.size + Board.rivals.calls.size == 1
+  claim Board.rank.calls.size
+      + Board.page.calls.size
+      + Board.rivals.calls.size
+      + Board.results.calls.size
+    == 1
 
   match question {
     :rank(player) => Answers {
@@ -53,6 +66,10 @@ pub fn Shadow.ask(self, question: Question) -> Answers {
     :rivals(player, each_side) => Answers {
       tree: of_rivals(@season.rivals(player, each_side)),
       go: of_rivals(@board.rivals(player, each_side)),
+    }
+    :results(player) => Answers {
+      tree: :results(@season.results(player)),
+      go: :results(@board.results(player)),
     }
   }
 }
@@ -92,6 +109,7 @@ spec fn is_right(season: Season, question: Question, answer: Answer) -> Bool {
     :rivals(player, each_side) => answer is :rows(rows) and every at, entry in entries {
       if entry.player == player { tree.shows(rows, neighbors_of(entries, at, each_side)) }
     }
+    :results(_) => answer is :results(_)
   }
 }
 
@@ -106,6 +124,9 @@ spec fn go_said(question: Question, answer: Answer) -> Bool {
     }
     :rivals(player, each_side) => any Board.rivals(_, asked, asked_each_side) returned rivals {
       asked == player and asked_each_side == each_side and answer.gives_rivals(rivals)
+    }
+    :results(player) => any Board.results(_, asked) returned listed {
+      asked == player and answer == :results(listed)
     }
   }
 }

@@ -1,4 +1,5 @@
 // Compares both leaderboards with a model that's written from the spec, and calls neither of them.
+import ./listing { Status }
 import ./standings { Entry }
 import ./store { Submission }
 
@@ -61,6 +62,24 @@ fn Model.rows(self) -> List<Row> {
   rows.sorted_by(row => (row.rank, row.entry.player[..]))
 }
 
+fn Model.results(self, player: Str) -> List<Listed> {
+  own = @played.filter(one => one.player == player)
+  var listed =
+    own.map(one => Listed { id: one.id, score: one.score, day: one.day, status: @status(one) })
+  listed.sort_by(one => (-one.score, -one.day, one.id[..]))
+  for _ in 0..@best {
+    if listed.find_where(one => one.status is :spare) is some(at) { listed[at].status = :counted }
+  }
+
+  listed
+}
+
+fn Model.status(self, one: Played) -> Status {
+  if one.is_struck_out { return :struck_out }
+  if one.day + @window <= @today { return :expired }
+  if @banned.has(one.player) { :withheld } else { :spare }
+}
+
 fn Model.ask(self, question: Question) -> Answer {
   rows = @rows()
   match question {
@@ -72,6 +91,7 @@ fn Model.ask(self, question: Question) -> Answer {
       at = rows.find_where(row => row.entry.player == player) else return :unranked
       :rows(rows[..at].last_items(each_side) + rows[at + 1..].first_items(each_side))
     }
+    :results(player) => :results(@results(player))
   }
 }
 
@@ -130,7 +150,12 @@ test "both leaderboards agree with the model after every step" (
   for step in steps {
     for change in step.changes(model) { expect_both(both.apply(change), model.apply(change)) }
     for at, player in players {
-      questions: List<Question> = [:rank(player), :rivals(player, size), :page(at + 1, size)]
+      questions: List<Question> = [
+        :rank(player),
+        :rivals(player, size),
+        :page(at + 1, size),
+        :results(player),
+      ]
       for question in questions { expect_both(both.ask(question), model.ask(question)) }
     }
   }

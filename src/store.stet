@@ -17,11 +17,12 @@ pub type Store {
   pub readonly results: List<Result>,  // in the order that they were submitted
   positions: Map<Text, Size>,          // by id
   by_player: Map<Text, Scores>,
+  submitted: Map<Text, List<Size>>,  // the positions of all of a player's results
 }
   claim every id, at in @positions { at < @results.size and @results[at].submission.id == id }
   claim every at, each in @results { @positions.get(each.submission.id) == at }
   claim every player: Text {
-    @by_player.has(player) == @results.any(each => each.submission.player == player)
+    @submitted.has(player) == @results.any(each => each.submission.player == player)
   }
   claim every player: Text {
     every score: Score {
@@ -62,7 +63,7 @@ pub spec fn Store.is_total(self, player: Text, best: Count, total: Int?) -> Bool
 pub fn Store.new() -> Store {
   claim result.results.is_empty()
 
-  Store { results: [], positions: Map(), by_player: Map() }
+  Store { results: [], positions: Map(), by_player: Map(), submitted: Map() }
 }
 
 // Returns the position of the result that has this id.
@@ -78,7 +79,12 @@ pub fn Store.find(self, id: Str) -> Size? {
 pub fn Store.knows(self, player: Str) -> Bool {
   claim result == @results.any(each => each.submission.player == player)
 
-  @by_player.has(player)
+  @submitted.has(player)
+}
+
+pub fn Store.results_of(self, player: Str) -> List<Result> {
+  positions = @submitted.get(player) else return []
+  positions.map(at => @results[at])
 }
 
 pub fn Store.total(self, player: Str, best: Count) -> Int? {
@@ -94,6 +100,7 @@ pub fn Store.add(edit self, submission: Submission, day: Day) {
   claim @results == old @results + [Result { submission, day }]
 
   @positions[submission.id] = @results.size
+  @submitted.get_or_insert(submission.player, []).push(@results.size)
   @results.push(Result { submission, day })
   @by_player.get_or_insert(submission.player, Scores.new()).add(submission.score)
 }
