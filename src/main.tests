@@ -347,3 +347,86 @@ test "the message for an unknown command names them all" with scenarios {
     }
   })
 }
+
+test "ranks, pages and rivals close up around a banned player" with scenarios {
+  input = """
+    submit a1 ann 90
+    submit b1 bo 70
+    submit c1 cy 80
+    submit d1 di 70
+    ban cy
+    page 1
+    page 2
+    rivals ann
+    rank cy
+    rivals cy
+    audit
+    unban cy
+    rank di
+    """
+
+  stdout = """
+    page 1:
+        1  ann  90
+        2  bo   70
+    page 2:
+        2  di  70
+    rivals ann:
+        2  bo  70
+    rank cy: banned
+    rivals cy: banned
+    audit: 13 answers compared, 0 differences
+    rank di: 3
+    25 answers compared, 0 differences
+
+    """
+
+  with_tool(() => {
+    expect run_command("--page-size 2 --rivals 1", input: input) == CommandResult { stdout }
+  })
+}
+
+test "a banned player's results go on ageing, and can be struck out and reinstated" with scenarios {
+  input = """
+    submit c1 cy 99
+    day 3
+    submit c2 cy 80
+    submit c3 cy 70
+    submit c4 cy 60
+    disqualify c3
+    ban cy 4
+    disqualify c2
+    reinstate c3
+    day 5
+    results cy
+    page 1
+    day 7
+    page 1
+    day 8
+    ban cy
+    rank cy
+    audit
+    unban cy
+    rank cy
+    """
+
+  stdout = """
+    results cy:
+        c1  99  day 0  expired
+        c2  80  day 3  struck out
+        c3  70  day 3  withheld
+        c4  60  day 3  withheld
+    page 1: nobody
+    page 1:
+        1  cy  130
+    rank cy: banned
+    audit: 2 answers compared, 0 differences
+    rank cy: unranked
+    21 answers compared, 0 differences
+
+    """
+
+  with_tool(() => {
+    expect run_command("--best 2 --window 5", input: input) == CommandResult { stdout }
+  })
+}

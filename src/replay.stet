@@ -2,7 +2,7 @@
 import system { Stdout }
 import ./commands { Command }
 import ./report
-import ./season { Change, Rules }
+import ./season { Change, Rules, Season }
 import ./shadow { Answers, Question, Shadow }
 import ./standings { Count, Standings, page_of }
 
@@ -30,7 +30,7 @@ pub fn Replay.run(edit self, line_number: Int, command: Command) {
     :page(number) => has_asked_only(:page(number, old @view.page_size))
     :rivals(player) => has_asked_only(:rivals(player, old @view.rivals_each_side))
     :results(player) => has_asked_only(:results(player))
-    :audit => has_asked_everything(old @both.season.standings, old @view)
+    :audit => has_asked_everything(old @both.season, old @view)
   }
 
   // Each difference is printed, with its line, what it's about and both answers.
@@ -114,11 +114,11 @@ fn Replay.answer(edit self, line_number: Int, question: Question) {
   if @agree(line_number, subject, answers) { print_now(report.labeled(subject, answers.tree)) }
 }
 
-// Asks every question that there is, and prints only the answers that differ.
+// Asks all about the standings and everyone's results, and prints only the answers that differ.
 fn Replay.audit(edit self, line_number: Int) {
-  claim has_asked_everything(old @both.season.standings, old @view)
+  claim has_asked_everything(old @both.season, old @view)
 
-  questions = every_question(@both.season.standings, @view)
+  questions = every_question(@both.season, @view)
   earlier = @differences
   for at, question in questions {
     invariant every asked in questions[..at] { Shadow.ask(question: asked) called }
@@ -136,13 +136,16 @@ fn Replay.audit(edit self, line_number: Int) {
   print_now("audit: {report.summary(questions.size, @differences - earlier)}")
 }
 
-spec fn has_asked_everything(standings: Standings, view: View) -> Bool {
-  every player, _ in standings.totals {
+spec fn has_asked_everything(season: Season, view: View) -> Bool {
+  every player, _ in season.standings.totals {
     Shadow.ask(question: :rank(player)) called
       and Shadow.ask(question: :rivals(player, view.rivals_each_side)) called
   }
+    and every player: Text {
+      if season.knows(player) { Shadow.ask(question: :results(player)) called }
+    }
     and every number: Count {
-      if is_page_to_audit(standings, view, number) {
+      if is_page_to_audit(season.standings, view, number) {
         Shadow.ask(question: :page(number, view.page_size)) called
       }
     }
@@ -153,7 +156,12 @@ spec fn is_page_to_audit(standings: Standings, view: View, number: Int) -> Bool 
   number == 1 or not page_of(standings.entries(), number - 1, view.page_size).is_empty()
 }
 
-fn every_question(standings: Standings, view: View) -> List<Question> {
+fn every_question(season: Season, view: View) -> List<Question> {
+  questions_on_standings(season.standings, view)
+    + season.known_players().sorted().map(player => Question.results(player))
+}
+
+fn questions_on_standings(standings: Standings, view: View) -> List<Question> {
   claim every player, _ in standings.totals {
     result.has(:rank(player)) and result.has(:rivals(player, view.rivals_each_side))
   }

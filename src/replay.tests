@@ -102,13 +102,31 @@ test "a ban that Go loses is reported" {
   expect Stdout.out == "DIFFERENCE at line 5, rank ann\n  tree: banned\n  Go: 1\n"
 }
 
-test "an audit asks Go for every page, rank and list of rivals" {
+test "an audit asks Go for every page, rank, list of rivals and list of results" {
   var playing = opening()
   playing.run(4, :audit)
   expect Legacy.page.calls.map(call => call.args.number) == [1, 2, 3]
   expect Legacy.rank.calls.map(call => call.args.player) == ["ann", "bo", "cy"]
   expect Legacy.rivals.calls.map(call => call.args.player) == ["ann", "bo", "cy"]
-  expect Stdout.out == "audit: 9 answers compared, 0 differences\n"
+  expect Legacy.results.calls.map(call => call.args.player) == ["ann", "bo", "cy"]
+  expect Stdout.out == "audit: 12 answers compared, 0 differences\n"
+}
+
+test "an audit compares the results of players who aren't ranked" {
+  var playing = opening()
+  playing.run(4, :change(:ban("ann", none)))
+  playing.run(5, :change(:disqualify("r1")))
+  Legacy.results.answer_next([])
+  playing.run(6, :audit)
+  expect Legacy.results.calls.map(call => call.args.player) == ["ann", "bo", "cy"]
+  expect Stdout.out == """
+    DIFFERENCE at line 6, results ann
+      tree:
+        r0  90  day 0  withheld
+      Go: none
+    audit: 7 answers compared, 1 difference
+
+    """
 }
 
 test "an audit reads one page past the end, however full the last one is" {
@@ -160,9 +178,9 @@ test "an audit goes on past a difference, and counts only its own" {
       tree:
         2  bo  50
       Go: nobody
-    audit: 9 answers compared, 2 differences
+    audit: 12 answers compared, 2 differences
 
     """
 
-  expect playing.compared == 13 and playing.differences == 3
+  expect playing.compared == 16 and playing.differences == 3
 }

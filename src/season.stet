@@ -102,6 +102,12 @@ pub fn Season.rivals(self, player: Str, each_side: Count) -> Lookup<List<Row>> {
   :found(@standings.rivals(player, each_side) else return :unranked)
 }
 
+pub fn Season.known_players(self) -> List<Text> {
+  claim every player: Text { result.has(player) == @knows(player) }
+
+  @store.players()
+}
+
 // The list is empty only for a player who isn't known.
 pub fn Season.results(self, player: Str) -> List<Listed> {
   listing.of(@store.results_of(player), @bans.has(player), @rules.best)

@@ -82,6 +82,14 @@ pub fn Store.knows(self, player: Str) -> Bool {
   @submitted.has(player)
 }
 
+pub fn Store.players(self) -> List<Text> {
+  claim every player: Text {
+    result.has(player) == @results.any(each => each.submission.player == player)
+  }
+
+  @submitted.keys()
+}
+
 pub fn Store.results_of(self, player: Str) -> List<Result> {
   positions = @submitted.get(player) else return []
   positions.map(at => @results[at])

@@ -44,4 +44,4 @@ awk 'BEGIN {
     if (day % 10 == 9) print "audit"
   }
 }' | "$PROGRAM" --best 6 --window 15 --page-size 7 --rivals 9 > out
-test "$(grep -cx 'audit: 430 answers compared, 0 differences' out)" = 4
+test "$(grep -cx 'audit: 630 answers compared, 0 differences' out)" = 4
