@@ -45,3 +45,22 @@ awk 'BEGIN {
   }
 }' | "$PROGRAM" --best 6 --window 15 --page-size 7 --rivals 9 > out
 test "$(grep -cx 'audit: 630 answers compared, 0 differences' out)" = 4
+
+# Each of 100,000 players is banned, the best for the shortest time, and meanwhile has a result
+# struck out and reinstated. Half of the bans are lifted, and the rest end as the days go by, one
+# at a time. This would take minutes if a day looked at every ban, or a list at every result.
+awk 'BEGIN {
+  n = 100000
+  for (i = 1; i <= n; i++) print "submit r" i, "p" i, i
+  for (i = 1; i <= n; i++) print "ban p" i, (n + 1 - i) "\ndisqualify r" i "\nreinstate r" i
+  for (i = 1; i <= n; i++) print "results p" i "\nrank p" i
+  for (i = 2; i <= n; i += 2) print "unban p" i
+  for (day = 0; day <= n; day++) {
+    print "day", day
+    if (day % 50000 == 0) print "rank p2"
+  }
+}' | timeout 60 "$PROGRAM" --window $most > out
+test "$(grep -c 'day 0  withheld$' out)" = 100000
+test "$(grep -c ': banned$' out)" = 100000
+printf 'rank p2: %s\n' banned 50000 75000 99999 > expected
+grep '^rank p2:' out | cmp - expected
