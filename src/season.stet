@@ -110,7 +110,25 @@ pub fn Season.known_players(self) -> List<Text> {
 
 // The list is empty only for a player who isn't known.
 pub fn Season.results(self, player: Str) -> List<Listed> {
+  claim @lists(result, player)
+  claim @adds_up(result, player)
+
+  proof own_scores_left_are_eligible(@store.results, player)
   listing.of(@store.results_of(player), @bans.has(player), @rules.best)
+}
+
+pub spec fn Season.lists(self, listed: [Listed], player: Text) -> Bool {
+  own = @store.results.filter(each => each.submission.player == player)
+  listing.lists(listed, own, @bans.has(player), @rules.best)
+}
+
+// The counted results make up the player's total, and without one they aren't in the standings.
+pub spec fn Season.adds_up(self, listed: [Listed], player: Text) -> Bool {
+  counted = listing.counted_scores(listed)
+  match @standings.totals.get(player) {
+    none => counted.is_empty()
+    some(total) => not counted.is_empty() and total == counted.sum()
+  }
 }
 
 // Why this change has to be refused, or none if it has to be made.
@@ -279,4 +297,25 @@ spec fn only_ended_bans_differ(before: Bans, after: Bans, today: Day) -> Bool {
 spec fn only_expiry_differs(before: [Result], after: [Result]) -> Bool {
   after.size == before.size
     and every at, each in after { each == Result { ..before[at], is_expired: each.is_expired } }
+}
+
+// A rank only counts the totals in the standings.
+pub proof fn the_banned_lower_no_rank(season: Season) {
+  claim every player, _ in season.standings.totals { not season.bans.by_player.has(player) }
+}
+
+// Past bans and undone strikes leave no trace. Two seasons with the same submissions, and the same
+// strikes today, give the same total to a player who's banned in neither.
+pub proof fn the_past_leaves_no_trace(a: Season, b: Season, player: Text) {
+  require a.rules == b.rules, a.today == b.today
+  require only_expiry_differs(a.store.results, b.store.results)
+  require not a.bans.has(player), not b.bans.has(player)
+  claim a.standings.totals.get(player) == b.standings.totals.get(player)
+
+  prove a.store.results == b.store.results
+}
+
+proof fn own_scores_left_are_eligible(results: [Result], player: Text) {
+  claim listing.scores_left(results.filter(each => each.submission.player == player))
+    == store.eligible_scores(results, player)
 }

@@ -54,6 +54,11 @@ pub fn Shadow.ask(self, question: Question) -> Answers {
       + Board.results.calls.size
     == 1
 
+  // A banned player is on no page, and is nobody's rival.
+  claim if result.tree is :rows(rows) {
+    every row in rows { not @season.bans.has(row.entry.player) }
+  }
+
   match question {
     :rank(player) => Answers {
       tree: of_rank(@season.rank(player)),
@@ -109,7 +114,8 @@ spec fn is_right(season: Season, question: Question, answer: Answer) -> Bool {
     :rivals(player, each_side) => answer is :rows(rows) and every at, entry in entries {
       if entry.player == player { tree.shows(rows, neighbors_of(entries, at, each_side)) }
     }
-    :results(_) => answer is :results(_)
+    :results(player) =>
+      answer is :results(listed) and season.lists(listed, player) and season.adds_up(listed, player)
   }
 }
 

@@ -25,6 +25,9 @@ pub type Store {
     @submitted.has(player) == @results.any(each => each.submission.player == player)
   }
   claim every player: Text {
+    (@submitted.get(player) else []) == positions_of(owners(@results), player)
+  }
+  claim every player: Text {
     every score: Score {
       scores_in(@by_player, player).count_of(score)
         == @results.count(each => each.gives(player, score))
@@ -37,6 +40,16 @@ pub spec fn Result.is_eligible_for(self, player: Text) -> Bool {
 
 spec fn Result.gives(self, player: Text, score: Score) -> Bool {
   @is_eligible_for(player) and @submission.score == score
+}
+
+spec fn owners(results: [Result]) -> [Text] { results.map(each => each.submission.player) }
+
+spec fn positions_of(players: [Text], player: Text) -> [Int] {
+  claim every at in result { 0 <= at < players.size }
+
+  last = players.last() else return []
+  earlier = positions_of(players[..players.size - 1], player)
+  if last == player { earlier + [players.size - 1] } else { earlier }
 }
 
 spec fn scores_in(by_player: Map<Text, Scores>, player: Text) -> [Score] {
@@ -91,6 +104,9 @@ pub fn Store.players(self) -> List<Text> {
 }
 
 pub fn Store.results_of(self, player: Str) -> List<Result> {
+  claim result == @results.filter(each => each.submission.player == player)
+
+  proof positions_find_own_results(@results, player)
   positions = @submitted.get(player) else return []
   positions.map(at => @results[at])
 }
@@ -110,6 +126,7 @@ pub fn Store.add(edit self, submission: Submission, day: Day) {
   @positions[submission.id] = @results.size
   @submitted.get_or_insert(submission.player, []).push(@results.size)
   @results.push(Result { submission, day })
+  prove owners(@results)[..@results.size - 1] == owners(old @results)
   @by_player.get_or_insert(submission.player, Scores.new()).add(submission.score)
 }
 
@@ -120,6 +137,7 @@ pub fn Store.expire(edit self, at: Size) {
 
   withdraw(edit @by_player, @results[at])
   @results[at].is_expired = true
+  prove owners(@results) == owners(old @results)
 }
 
 pub fn Store.strike_out(edit self, at: Size) {
@@ -129,6 +147,7 @@ pub fn Store.strike_out(edit self, at: Size) {
 
   withdraw(edit @by_player, @results[at])
   @results[at].is_struck_out = true
+  prove owners(@results) == owners(old @results)
 }
 
 pub fn Store.reinstate(edit self, at: Size) {
@@ -137,6 +156,7 @@ pub fn Store.reinstate(edit self, at: Size) {
     == (old @results).with_item_at(at, Result { ..(old @results)[at], is_struck_out: false })
 
   @results[at].is_struck_out = false
+  prove owners(@results) == owners(old @results)
   if @results[at].is_expired { return }
   submission = @results[at].submission
   @by_player.get_or_insert(submission.player, Scores.new()).add(submission.score)
@@ -175,4 +195,18 @@ proof fn kept_scores_are_the_eligible_ones(store: Store, player: Text) {
 proof fn count_of_eligible(results: [Result], player: Text, score: Score) {
   claim eligible_scores(results, player).count_of(score)
     == results.count(each => each.gives(player, score))
+}
+
+proof fn positions_find_own_results(results: [Result], player: Text) {
+  spec own = results.filter(each => each.submission.player == player)
+  spec positions = positions_of(owners(results), player)
+  claim own.size == positions.size and every i, at in positions { own[i] == results[at] }
+
+  if results.last() is some(last) {
+    earlier = results[..results.size - 1]
+    positions_find_own_results(earlier, player)
+    prove owners(results)[..earlier.size] == owners(earlier)
+    prove results == earlier + [last]
+    filter_join(earlier, [last], each => each.submission.player == player)
+  }
 }
