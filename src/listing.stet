@@ -99,10 +99,8 @@ fn marked(ordered: [Result], is_banned: Bool, best: Count) -> List<Listed> {
   var listed = List<Listed>(), counted = 0
   for at, each in ordered {
     invariant listed.size == at
-    invariant every i, line in listed { uncounted(line) == line_for(ordered[i], is_banned) }
     invariant counted == min(listed.count(above => above.is_left()), best)
     invariant counted == counted_scores(listed).size
-    invariant counts_the_first(listed, best)
     invariant counted_scores(listed)
       == first(scores_left(ordered[..at]), if is_banned { 0 } else { best })
 
@@ -145,7 +143,6 @@ proof fn best_come_first(ordered: [Result], own: [Result], best: Count) {
     every i in 0..j { falling[i] >= falling[j] }
   }
 
-  prove scores.is_rising(falling.reversed())
   prove is_permutation(falling.reversed(), scores_left(own))
   prove falling.reversed() == scores_left(own).sorted()
   prove first(falling, best).reversed() == falling.reversed()[max(falling.size - best, 0)..]

@@ -311,8 +311,6 @@ pub proof fn the_past_leaves_no_trace(a: Season, b: Season, player: Text) {
   require only_expiry_differs(a.store.results, b.store.results)
   require not a.bans.has(player), not b.bans.has(player)
   claim a.standings.totals.get(player) == b.standings.totals.get(player)
-
-  prove a.store.results == b.store.results
 }
 
 proof fn own_scores_left_are_eligible(results: [Result], player: Text) {

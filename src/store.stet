@@ -137,7 +137,6 @@ pub fn Store.expire(edit self, at: Size) {
 
   withdraw(edit @by_player, @results[at])
   @results[at].is_expired = true
-  prove owners(@results) == owners(old @results)
 }
 
 pub fn Store.strike_out(edit self, at: Size) {
@@ -147,7 +146,6 @@ pub fn Store.strike_out(edit self, at: Size) {
 
   withdraw(edit @by_player, @results[at])
   @results[at].is_struck_out = true
-  prove owners(@results) == owners(old @results)
 }
 
 pub fn Store.reinstate(edit self, at: Size) {
@@ -156,7 +154,6 @@ pub fn Store.reinstate(edit self, at: Size) {
     == (old @results).with_item_at(at, Result { ..(old @results)[at], is_struck_out: false })
 
   @results[at].is_struck_out = false
-  prove owners(@results) == owners(old @results)
   if @results[at].is_expired { return }
   submission = @results[at].submission
   @by_player.get_or_insert(submission.player, Scores.new()).add(submission.score)
@@ -205,8 +202,5 @@ proof fn positions_find_own_results(results: [Result], player: Text) {
   if results.last() is some(last) {
     earlier = results[..results.size - 1]
     positions_find_own_results(earlier, player)
-    prove owners(results)[..earlier.size] == owners(earlier)
-    prove results == earlier + [last]
-    filter_join(earlier, [last], each => each.submission.player == player)
   }
 }
