@@ -29,7 +29,11 @@ pub fn Bans.new() -> Bans {
   Bans { by_player: Map(), endings: Heap() }
 }
 
-pub fn Bans.has(self, player: Str) -> Bool { @by_player.has(player) }
+pub fn Bans.has(self, player: Str) -> Bool {
+  claim result == (@by_player.get(player) is not none)
+
+  @by_player.has(player)
+}
 
 // These are the earlier bans, except that this player's is now `ban`.
 pub spec fn Bans.only_changes(self, earlier: Bans, player: Text, ban: Ban?) -> Bool {

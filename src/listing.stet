@@ -125,6 +125,7 @@ table status_of(is_struck_out: Bool, is_expired: Bool, is_banned: Bool, has_room
   _    | _    | _    | _    => :spare
 }
 
+// The list has the best scores first, and the rule for a total has them last.
 proof fn best_come_first(ordered: [Result], own: [Result], best: Count) {
   require is_permutation(ordered, own), ordered.sorted(is_listed_before)
   claim scores_left(ordered).size == scores_left(own).size
