@@ -18,8 +18,8 @@ Build it with `stet build`, which needs Go and a C compiler. Keep tmp/main.forei
         1  bo   130
         1  cy   130
         4  ann   30
-    audit: 10 answers compared, 0 differences
-    23 answers compared, 0 differences
+    audit: 14 answers compared, 0 differences
+    27 answers compared, 0 differences
 
 With no file it reads standard input, and answers each line as it comes. Blank lines, and those
 that begin with #, are skipped. Every line, even a comment, has to be UTF-8. Lines are separated by
@@ -30,10 +30,26 @@ LF or CR LF, and one with any other line break in the middle, such as a bare CR,
 | `submit ID PLAYER SCORE` | Records a result for today. Ids and names are single words, and a score is from 0 to 1,000,000,000. |
 | `day DAY` | Moves on to that day, from day 0 at the start. Results that are `--window` (30) days old expire. |
 | `disqualify ID` | Strikes a result out. |
+| `reinstate ID` | Undoes a strike. The result keeps its own day, and expires when it always would have. |
+| `ban PLAYER [DAYS]` | Takes a known player out of the standings, until the ban is lifted or is DAYS days old. DAYS is from 1 to 1,000,000,000. |
+| `unban PLAYER` | Lifts either kind of ban. |
 | `rank PLAYER` | Prints the player's rank, by the total of their `--best` (3) eligible results. |
 | `page NUMBER` | Prints a page of `--page-size` (10) players: rank, name and total. The first page is 1. |
 | `rivals PLAYER` | Prints the `--rivals` (2) players on each side of this one. |
-| `audit` | Compares every page, rank and list of rivals, and prints only the differences and a count. |
+| `results PLAYER` | Prints all the player's results, by highest score, then latest day, then id. |
+| `audit` | Compares every page, each ranked player's rank and rivals, and each known player's results. It prints only the differences and a count. |
+
+A player is known once a submission of theirs has been accepted. While they're banned, `rank` and
+`rivals` say so and their submissions are refused. Their results go on ageing, and can be struck out
+and reinstated.
+
+`results` marks each result with the first of these that applies: `struck out`, `expired`, `withheld`
+(the player is banned), `counted` (the first `--best` of those left) and `spare`. With `--best 1`:
+
+    results ann:
+        a1   100  day 0   struck out
+        a10   90  day 12  counted
+        a2    90  day 3   spare
 
 A change that can't be made, such as one that reuses an id or goes back a day, is refused with a
 reason, and the season goes on. So it does after a difference, which would look like this:
@@ -47,21 +63,30 @@ can't be used stops the run with 2, even after a difference. If output can't be 
 would have ended with 0 ends with 101, and a 1 or a 2 stands. A closed pipe, as after `| head`, stops
 it with 141.
 
-A million results from 100,000 players take about 10 seconds and 200 MB, plus Go's own memory. At
+A million results from 100,000 players take 10 to 30 seconds and 230 MB, plus Go's own memory. At
 that size Go adds 0.1 s to each question. An audit asks two for each player, so it takes 10 seconds
 for 3,000 players, and grows with the square. A change takes time in proportion to `--best`.
+A ban, a strike and an appeal for each of 100,000 players take about 4 seconds in all.
 
 ## What's proved
 Of the tree's side, for any season:
 - A player's rank is one more than the number of players with higher totals, in the tree's answer
   to `rank`, `page` and `rivals` alike.
 - A total is the sum of the player's best results that are neither expired nor struck out, so the
-  next best takes the place of one that goes.
-- A result is expired exactly when it's at least `--window` days old.
-- A submission adds just its result, a disqualification strikes out just the one that it names, and
-  a refused change does nothing.
-- A change is refused, for that reason, exactly when it reuses an id, goes back a day, or names a
-  result that isn't there or is already struck out.
+  next best takes the place of one that goes. A ban that has ended or a strike that's been undone
+  makes no difference to it.
+- A result is expired exactly when it's at least `--window` days old, so it never comes back.
+- A banned player is on no page, is nobody's rival and lowers nobody's rank. Their own rank and
+  rivals are answered as banned, and nobody else's are.
+- A ban lasts exactly until it's lifted or, if it has DAYS, is at least that many days old.
+- `results` lists each of the player's accepted results once, in the order and with the marks given
+  above. Those that are `counted` add up to their total, and they're in the standings exactly when
+  they have one.
+- A submission adds just its result, a strike or its undoing changes just the result that it names, a
+  `ban` or `unban` changes just that player's ban, and a refused change does nothing.
+- A change is refused, for that reason, exactly when it reuses an id, is a banned player's
+  submission, goes back a day, names a result or a player that isn't there, repeats a strike or a
+  ban, or undoes one that isn't in force.
 - The pages, read in turn, show each ranked player once, by total and then by name.
 - A player's rivals are their neighbors in that order, and never include them.
 - The tree's counts are right, and no node has one side more than three times the weight of the other.
@@ -74,11 +99,11 @@ Of the comparison, whatever Go answers:
 - A line that spells a command is never rejected for its words or its numbers.
 - The two answers that are compared are the tree's, as above, and the one that came from Go for
   that same change or question.
-- An audit compares the rank and the rivals of each player that the tree ranks, and every page up to
-  and including the tree's first empty one.
+- An audit compares the rank and the rivals of each player that the tree ranks, the results of each
+  that it knows, and every page up to and including the tree's first empty one.
 - Each difference is printed, by a report that's given its line's number, its change or question
-  and both answers. Equal answers never get that report. If the two agree on a `rank`, `page` or
-  `rivals` line, that answer is printed, and nothing else.
+  and both answers. Equal answers never get that report. If the two agree on a `rank`, `page`,
+  `rivals` or `results` line, that answer is printed, and nothing else.
 - A change that both refuse for the same reason is printed with it. One that both make prints nothing.
 - Whatever has been printed is flushed before Go is asked another question.
 - A season ends with 2 exactly when its input can't be read or a line is rejected. Otherwise it's
