@@ -1,13 +1,17 @@
 # Notes
 
 ## Open questions about the spec
-None.
+- With `--whole-ties`, where does a page begin if the one before it ran on? The ticket doesn't say,
+  and none of its cases shows it. It begins with the first player not yet shown, and has its own
+  `--page-size` players. Beginning where it does without the option would show some players twice,
+  against rule 3. So a player's page number can change with the option, and there can be fewer pages.
 
 ## Rules that must always hold
 1. My rank is exactly one more than the number of players in the standings with higher totals.
 2. My total is the sum of my best few eligible results. An expired or struck-out result never
    counts, and my next best takes its place.
-3. Paging through unchanged standings shows every player in them once, best first.
+3. Paging through unchanged standings shows every player in them once, best first, with or without
+   `--whole-ties`.
 4. My nearest rivals are the players next to me in the standings: nobody is skipped, and I'm not
    one of them.
 5. If the tree and the Go module answer differently, I'm told, and the run doesn't end as a success.
@@ -17,6 +21,8 @@ None.
    it never happened. An expired result never comes back.
 9. My results marked `counted` add up to exactly my total in the standings, and I'm in the standings
    exactly when I have one.
+10. With `--whole-ties`, a page never ends in the middle of a tie.
+11. `--whole-ties` changes nobody's rank, total or rivals.
 
 ## Other rules
 - The command and Go each keep a store of their own, so a wrong total on either side shows as a
@@ -29,4 +35,5 @@ None.
 - A player stays known, and can be banned, even once all their results have expired or been struck out.
 - A ban's length can't be changed but by lifting it and banning again, which counts from that day.
 - A ban that would end after the last possible day is accepted, and lasts until it's lifted.
+- An audit needn't ask for the rank of a player who's banned or unranked.
 - Each answer and difference is written out at once, so a run that's interrupted keeps them.
