@@ -73,8 +73,8 @@ func (b *Board) Rank(player string) LookupInt {
 	return LookupIntFound{Value: rank}
 }
 
-func (b *Board) Page(number Int, size Int) []Row {
-	return toRows(b.inner.Page(number, size))
+func (b *Board) Page(number Int, paging Paging) []Row {
+	return toRows(b.inner.Page(number, paging.Size))
 }
 
 func (b *Board) Rivals(player string, eachSide Int) LookupListRow {

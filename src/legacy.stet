@@ -1,7 +1,7 @@
 // The older Go leaderboard, which is in the folder leaderboard/. legacy.go answers this port.
 import ./listing { Listed }
 import ./season { Change, Lookup, Refusal, Rules }
-import ./standings { Count, Row }
+import ./standings { Count, Paging, Row }
 
 pub foreign type Board
 
@@ -9,7 +9,7 @@ pub port Legacy {
   Board.open(rules: Rules) -> Board
   Board.apply(edit self, change: Change) -> Refusal?
   Board.rank(self, player: Str) readonly -> Lookup<Int>
-  Board.page(self, number: Count, size: Count) readonly -> List<Row>
+  Board.page(self, number: Count, paging: Paging) readonly -> List<Row>
   Board.rivals(self, player: Str, each_side: Count) readonly -> Lookup<List<Row>>
   Board.results(self, player: Str) readonly -> List<Listed>
 }

@@ -23,8 +23,8 @@ fn opening() -> Board {
 test "Go answers each kind of question" {
   board = opening()
   expect board.rank("cy") == :found(2) and board.rank("di") is :unranked
-  expect board.page(1, 2) == [row(1, "ann", 160), row(2, "bo", 130)]
-  expect board.page(1_000_000_000, 1_000_000_000).is_empty()
+  expect board.page(1, Paging { size: 2 }) == [row(1, "ann", 160), row(2, "bo", 130)]
+  expect board.page(1_000_000_000, Paging { size: 1_000_000_000 }).is_empty()
   expect board.rivals("bo", 1) == :found([row(1, "ann", 160), row(2, "cy", 130)])
   expect board.rivals("di", 1) is :unranked
 }
@@ -32,9 +32,9 @@ test "Go answers each kind of question" {
 test "Go replaces a result that's struck out, and drops one that has expired" {
   var board = opening()
   expect board.apply(:disqualify("a3")) is none
-  expect board.page(2, 2) == [row(3, "ann", 120)]
+  expect board.page(2, Paging { size: 2 }) == [row(3, "ann", 120)]
   expect board.apply(:start_day(7)) is none
-  expect board.page(2, 2) == [row(3, "ann", 30)]
+  expect board.page(2, Paging { size: 2 }) == [row(3, "ann", 30)]
 }
 
 test "each of Go's errors arrives as its refusal" {

@@ -10,7 +10,7 @@ import ./replay { Replay, View }
 import ./report
 import ./season { Rules, Season }
 import ./shadow { Shadow }
-import ./standings { Count }
+import ./standings { Count, Paging }
 
 // Ranks a season's players with a counted tree, and reports where the Go leaderboard differs.
 data Options {
@@ -45,7 +45,7 @@ fn play(options: Options) -> u8 {
   claim before Board.open(rules) { options.gives(rules) }
   claim before Replay.run(playing, _, _) {
     options.gives(playing.both.season.rules)
-      and playing.view.page_size == options.page_size
+      and playing.view.paging.size == options.page_size
       and playing.view.rivals_each_side == options.rivals
   }
 
@@ -73,7 +73,7 @@ fn play(options: Options) -> u8 {
 
   var playing = Replay.new(
     Rules { best: options.best, window: options.window },
-    View { page_size: options.page_size, rivals_each_side: options.rivals },
+    View { paging: Paging { size: options.page_size }, rivals_each_side: options.rivals },
   )
 
   var line_number = 0

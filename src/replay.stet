@@ -4,9 +4,9 @@ import ./commands { Command }
 import ./report
 import ./season { Change, Rules, Season }
 import ./shadow { Answers, Question, Shadow }
-import ./standings { Count, Standings, page_of }
+import ./standings { Count, Paging, Standings, page_of }
 
-pub data View { page_size: Count, rivals_each_side: Count }
+pub data View { paging: Paging, rivals_each_side: Count }
 
 pub type Replay {
   pub readonly both: Shadow,
@@ -27,7 +27,7 @@ pub fn Replay.run(edit self, line_number: Int, command: Command) {
   claim match command {
     :change(change) => Shadow.apply(change: change) called and Shadow.ask never called
     :rank(player) => has_asked_only(:rank(player))
-    :page(number) => has_asked_only(:page(number, old @view.page_size))
+    :page(number) => has_asked_only(:page(number, old @view.paging))
     :rivals(player) => has_asked_only(:rivals(player, old @view.rivals_each_side))
     :results(player) => has_asked_only(:results(player))
     :audit => has_asked_everything(old @both.season, old @view)
@@ -71,7 +71,7 @@ pub fn Replay.run(edit self, line_number: Int, command: Command) {
   match command {
     :change(change) => @apply(line_number, change)
     :rank(player) => @answer(line_number, :rank(player))
-    :page(number) => @answer(line_number, :page(number, @view.page_size))
+    :page(number) => @answer(line_number, :page(number, @view.paging))
     :rivals(player) => @answer(line_number, :rivals(player, @view.rivals_each_side))
     :results(player) => @answer(line_number, :results(player))
     :audit => @audit(line_number)
@@ -146,14 +146,14 @@ spec fn has_asked_everything(season: Season, view: View) -> Bool {
     }
     and every number: Count {
       if is_page_to_audit(season.standings, view, number) {
-        Shadow.ask(question: :page(number, view.page_size)) called
+        Shadow.ask(question: :page(number, view.paging)) called
       }
     }
 }
 
 // The pages go one past the end, where a player that only Go has could be.
 spec fn is_page_to_audit(standings: Standings, view: View, number: Int) -> Bool {
-  number == 1 or not page_of(standings.entries(), number - 1, view.page_size).is_empty()
+  number == 1 or not page_of(standings.entries(), number - 1, view.paging).is_empty()
 }
 
 fn every_question(season: Season, view: View) -> List<Question> {
@@ -167,15 +167,15 @@ fn questions_on_standings(standings: Standings, view: View) -> List<Question> {
   }
 
   claim every number: Count {
-    if is_page_to_audit(standings, view, number) { result.has(:page(number, view.page_size)) }
+    if is_page_to_audit(standings, view, number) { result.has(:page(number, view.paging)) }
   }
 
-  pages = standings.totals.size.ceil_div(view.page_size) + 1
-  var questions = List.filled_by(pages, at => Question.page(at + 1, view.page_size))
+  pages = standings.totals.size.ceil_div(view.paging.size) + 1
+  var questions = List.filled_by(pages, at => Question.page(at + 1, view.paging))
   for player in standings.totals.keys().sorted() {
     invariant every number: Count {
       if number <= pages {
-        questions.get(number - 1) == Question.page(number, view.page_size)
+        questions.get(number - 1) == Question.page(number, view.paging)
       }
     }
 

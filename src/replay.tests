@@ -11,7 +11,10 @@ fn row(rank: Int, player: Str, total: Int) -> Row { Row { rank, entry: Entry { p
 
 // Bo and Cy tie behind Ann.
 fn opening() -> Replay {
-  var playing = Replay.new(Rules { best: 2, window: 7 }, View { page_size: 2, rivals_each_side: 1 })
+  var playing = Replay.new(
+    Rules { best: 2, window: 7 },
+    View { paging: Paging { size: 2 }, rivals_each_side: 1 },
+  )
   scores: List<(Text, Int)> = [("ann", 90), ("bo", 50), ("cy", 50)]
   for at, (player, score) in scores {
     playing.run(at + 1, :change(:submit(Submission { id: "r{at}", player, score })))
@@ -130,8 +133,9 @@ test "an audit compares the results of players who aren't ranked" {
 }
 
 test "an audit reads one page past the end, however full the last one is" {
-  (players, page_size) = (each(0..=7), each(1..=4))
-  var playing = Replay.new(Rules { best: 2, window: 7 }, View { page_size, rivals_each_side: 5 })
+  (players, size) = (each(0..=7), each(1..=4))
+  var playing =
+    Replay.new(Rules { best: 2, window: 7 }, View { paging: Paging { size }, rivals_each_side: 5 })
   names = List.filled_by(players, at => "p{at}")
   for name in names {
     playing.run(1, :change(:submit(Submission { id: name, player: name, score: 0 })))
@@ -146,7 +150,10 @@ test "an audit reads one page past the end, however full the last one is" {
 }
 
 test "an audit finds a player that only Go has" {
-  var playing = Replay.new(Rules { best: 2, window: 7 }, View { page_size: 2, rivals_each_side: 1 })
+  var playing = Replay.new(
+    Rules { best: 2, window: 7 },
+    View { paging: Paging { size: 2 }, rivals_each_side: 1 },
+  )
   Legacy.page.answer_next([row(1, "di", 5)])
   playing.run(1, :audit)
   expect Stdout.out == """

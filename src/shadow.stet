@@ -2,11 +2,11 @@
 import ./legacy { Board }
 import ./listing { Listed }
 import ./season { Change, Lookup, Refusal, Rules, Season }
-import ./standings { Count, Row, neighbors_of, page_of }
+import ./standings { Count, Paging, Row, neighbors_of, page_of }
 
 pub type Question =
   | rank(player: Text)
-  | page(number: Count, size: Count)
+  | page(number: Count, paging: Paging)
   | rivals(player: Text, each_side: Count)
   | results(player: Text)
 
@@ -64,9 +64,9 @@ pub fn Shadow.ask(self, question: Question) -> Answers {
       tree: of_rank(@season.rank(player)),
       go: of_rank(@board.rank(player)),
     }
-    :page(number, size) => Answers {
-      tree: :rows(@season.standings.page(number, size)),
-      go: :rows(@board.page(number, size)),
+    :page(number, paging) => Answers {
+      tree: :rows(@season.standings.page(number, paging)),
+      go: :rows(@board.page(number, paging)),
     }
     :rivals(player, each_side) => Answers {
       tree: of_rivals(@season.rivals(player, each_side)),
@@ -109,8 +109,8 @@ spec fn is_right(season: Season, question: Question, answer: Answer) -> Bool {
     :rank(player) => answer is :rank(rank)
       and tree.totals.get(player) is some(mine)
       and rank == 1 + tree.totals.values().count(total => total > mine)
-    :page(number, size) =>
-      answer is :rows(rows) and tree.shows(rows, page_of(entries, number, size))
+    :page(number, paging) =>
+      answer is :rows(rows) and tree.shows(rows, page_of(entries, number, paging))
     :rivals(player, each_side) => answer is :rows(rows) and every at, entry in entries {
       if entry.player == player { tree.shows(rows, neighbors_of(entries, at, each_side)) }
     }
@@ -125,8 +125,8 @@ spec fn go_said(question: Question, answer: Answer) -> Bool {
     :rank(player) => any Board.rank(_, asked) returned rank {
       asked == player and answer.gives_rank(rank)
     }
-    :page(number, size) => any Board.page(_, asked, asked_size) returned rows {
-      asked == number and asked_size == size and answer == :rows(rows)
+    :page(number, paging) => any Board.page(_, asked, asked_paging) returned rows {
+      asked == number and asked_paging == paging and answer == :rows(rows)
     }
     :rivals(player, each_side) => any Board.rivals(_, asked, asked_each_side) returned rivals {
       asked == player and asked_each_side == each_side and answer.gives_rivals(rivals)

@@ -86,7 +86,7 @@ fn Model.ask(self, question: Question) -> Answer {
     :rank(player) | :rivals(player, _) if @banned.has(player) => :banned
     :rank(player) =>
       :rank((rows.first_where(row => row.entry.player == player) else return :unranked).rank)
-    :page(number, size) => :rows(copy rows.chunks(size).get(number - 1) else [])
+    :page(number, paging) => :rows(copy rows.chunks(paging.size).get(number - 1) else [])
     :rivals(player, each_side) => {
       at = rows.find_where(row => row.entry.player == player) else return :unranked
       :rows(rows[..at].last_items(each_side) + rows[at + 1..].first_items(each_side))
@@ -153,7 +153,7 @@ test "both leaderboards agree with the model after every step" (
       questions: List<Question> = [
         :rank(player),
         :rivals(player, size),
-        :page(at + 1, size),
+        :page(at + 1, Paging { size }),
         :results(player),
       ]
       for question in questions { expect_both(both.ask(question), model.ask(question)) }

@@ -4,6 +4,9 @@ import ./counted_tree { Tree }
 // A page's number or size, or a number of rivals. The product of two still fits in 64 bits.
 pub type Count = Int where 1 <= it <= 1_000_000_000
 
+// How the standings are divided into pages.
+pub data Paging { size: Count }
+
 pub data Entry { player: Text, total: Int }
 pub data Row { rank: Int, entry: Entry }
 
@@ -99,15 +102,15 @@ pub fn Standings.rank(self, player: Str) -> Int? {
 }
 
 // The first page is number 1. A page past the end is empty.
-pub fn Standings.page(self, number: Count, size: Count) -> List<Row> {
-  claim @shows(result, page_of(@entries(), number, size))
+pub fn Standings.page(self, number: Count, paging: Paging) -> List<Row> {
+  claim @shows(result, page_of(@entries(), number, paging))
 
   players = @order.size()
-  @rows(min((number - 1) * size, players), min(number * size, players))
+  @rows(min((number - 1) * paging.size, players), min(number * paging.size, players))
 }
 
-pub spec fn page_of(entries: [Entry], number: Int, size: Int) -> [Entry] {
-  between(entries, (number - 1) * size, number * size)
+pub spec fn page_of(entries: [Entry], number: Int, paging: Paging) -> [Entry] {
+  between(entries, (number - 1) * paging.size, number * paging.size)
 }
 
 // Returns the players just above and just below this one, best first, or none if this one isn't in
@@ -177,30 +180,30 @@ proof fn higher_totals_come_first(entries: [Entry], ahead: Int, mine: Int) {
 // Reading the pages in turn, until they've had room for everyone, shows each player once.
 pub proof fn paging_shows_everyone_once(
   standings: Standings,
-  size: Count,
+  paging: Paging,
   pages: Size,
   player: Text,
 ) {
-  require pages * size >= standings.totals.size
-  claim pages_up_to(standings.entries(), pages, size).count(entry => entry.player == player)
+  require pages * paging.size >= standings.totals.size
+  claim pages_up_to(standings.entries(), pages, paging).count(entry => entry.player == player)
     == Int(standings.totals.has(player))
 
-  pages_join_up(standings.entries(), pages, size)
+  pages_join_up(standings.entries(), pages, paging)
   listed_once(standings, player)
 }
 
-pub spec fn pages_up_to(entries: [Entry], last: Int, size: Int) -> [Entry] {
+pub spec fn pages_up_to(entries: [Entry], last: Int, paging: Paging) -> [Entry] {
   if last <= 0 {
     []
   } else {
-    pages_up_to(entries, last - 1, size) + page_of(entries, last, size)
+    pages_up_to(entries, last - 1, paging) + page_of(entries, last, paging)
   }
 }
 
-proof fn pages_join_up(entries: [Entry], last: Size, size: Count) {
-  claim pages_up_to(entries, last, size) == entries[..min(last * size, entries.size)]
+proof fn pages_join_up(entries: [Entry], last: Size, paging: Paging) {
+  claim pages_up_to(entries, last, paging) == entries[..min(last * paging.size, entries.size)]
 
-  if last > 0 { pages_join_up(entries, last - 1, size) }
+  if last > 0 { pages_join_up(entries, last - 1, paging) }
 }
 
 proof fn listed_once(standings: Standings, player: Text) {

@@ -27,12 +27,12 @@ fn brief(rows: [Row]) -> Text { rows.map(row => "{row.rank} {row.entry.player}")
 
 test "a tie keeps its rank across the end of a page" {
   standings = five_players()
-  expect brief(standings.page(1, 2)) == "1 ann, 2 bo"
-  expect brief(standings.page(2, 2)) == "2 cy, 2 di"
-  expect brief(standings.page(3, 2)) == "5 ed"
-  expect standings.page(4, 2).is_empty()
-  expect standings.page(1_000_000_000, 1_000_000_000).is_empty()
-  expect Standings.new().page(1, 2).is_empty()
+  expect brief(standings.page(1, Paging { size: 2 })) == "1 ann, 2 bo"
+  expect brief(standings.page(2, Paging { size: 2 })) == "2 cy, 2 di"
+  expect brief(standings.page(3, Paging { size: 2 })) == "5 ed"
+  expect standings.page(4, Paging { size: 2 }).is_empty()
+  expect standings.page(1_000_000_000, Paging { size: 1_000_000_000 }).is_empty()
+  expect Standings.new().page(1, Paging { size: 2 }).is_empty()
 }
 
 test "rivals are the players on each side, and there are fewer at the ends" {
