@@ -177,9 +177,20 @@ func (b *Board) Rank(player string) (int, bool) {
 }
 
 // Page returns one page of the standings. The first is number 1, and one past the end is empty.
-func (b *Board) Page(number, size int) []Standing {
+// With wholeTies, each page runs on to the end of a tie, and the next begins after it.
+func (b *Board) Page(number, size int, wholeTies bool) []Standing {
 	all := b.standings()
-	return all[min((number-1)*size, len(all)):min(number*size, len(all))]
+	if !wholeTies {
+		return all[min((number-1)*size, len(all)):min(number*size, len(all))]
+	}
+	start, end := 0, 0
+	for page := 1; page <= number && start < len(all); page++ {
+		start, end = end, min(end+size, len(all))
+		for end < len(all) && all[end].Total == all[end-1].Total {
+			end++
+		}
+	}
+	return all[start:end]
 }
 
 // Rivals returns the players just above and just below one, or false if they're banned or have no

@@ -74,7 +74,7 @@ func (b *Board) Rank(player string) LookupInt {
 }
 
 func (b *Board) Page(number Int, paging Paging) []Row {
-	return toRows(b.inner.Page(number, paging.Size))
+	return toRows(b.inner.Page(number, paging.Size, paging.WholeTies))
 }
 
 func (b *Board) Rivals(player string, eachSide Int) LookupListRow {

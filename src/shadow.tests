@@ -62,6 +62,19 @@ fn Model.rows(self) -> List<Row> {
   rows.sorted_by(row => (row.rank, row.entry.player[..]))
 }
 
+// Puts each row on the latest page if it belongs there, and otherwise on a new one.
+fn deal(rows: [Row], paging: Paging) -> List<List<Row>> {
+  var pages = List<List<Row>>()
+  for row in rows {
+    belongs = pages.last() is some(page)
+      and (page.size < paging.size
+        or (paging.whole_ties and page.last()?.entry.total == row.entry.total))
+    if belongs { pages[pages.size - 1].push(row) } else { pages.push([row]) }
+  }
+
+  pages
+}
+
 fn Model.results(self, player: Str) -> List<Listed> {
   own = @played.filter(one => one.player == player)
   var listed =
@@ -86,7 +99,7 @@ fn Model.ask(self, question: Question) -> Answer {
     :rank(player) | :rivals(player, _) if @banned.has(player) => :banned
     :rank(player) =>
       :rank((rows.first_where(row => row.entry.player == player) else return :unranked).rank)
-    :page(number, paging) => :rows(copy rows.chunks(paging.size).get(number - 1) else [])
+    :page(number, paging) => :rows(copy deal(rows, paging).get(number - 1) else [])
     :rivals(player, each_side) => {
       at = rows.find_where(row => row.entry.player == player) else return :unranked
       :rows(rows[..at].last_items(each_side) + rows[at + 1..].first_items(each_side))
@@ -154,6 +167,7 @@ test "both leaderboards agree with the model after every step" (
         :rank(player),
         :rivals(player, size),
         :page(at + 1, Paging { size }),
+        :page(at + 1, Paging { size, whole_ties: true }),
         :results(player),
       ]
       for question in questions { expect_both(both.ask(question), model.ask(question)) }
@@ -195,4 +209,26 @@ test "a ban can end on the last day that there is, or outlast it" {
   expect_both(both.ask(:rank("bo")), :banned)
   expect_both(both.apply(:unban("bo")), :accepted)
   expect_both(both.ask(:rank("bo")), :rank(1))
+}
+
+test "on both sides, pages of whole ties show everyone once and split no tie" (
+  size: Few,
+  totals: List<Points>,
+) {
+  var both = Shadow.new(Rules { best: 1, window: 1 })
+  for at, score in totals {
+    expect_both(both.apply(:submit(Submission { id: "{at}", player: "p{at}", score })), :accepted)
+  }
+
+  var shown = List<Row>()
+  for number in 1..=totals.size + 1 {
+    answers = both.ask(:page(number, Paging { size, whole_ties: true }))
+    expect answers.go == answers.tree
+    :rows(rows) = answers.tree else panic("a page is a list of rows")
+    expect rows.size >= min(size, totals.size - shown.size)
+    expect rows.all(row => shown.all(earlier => earlier.entry.total > row.entry.total))
+    shown.extend(rows)
+  }
+
+  expect_both(both.ask(:page(1, Paging { size: 1_000_000_000 })), :rows(shown))
 }

@@ -4,8 +4,8 @@ import ./counted_tree { Tree }
 // A page's number or size, or a number of rivals. The product of two still fits in 64 bits.
 pub type Count = Int where 1 <= it <= 1_000_000_000
 
-// How the standings are divided into pages.
-pub data Paging { size: Count }
+// Each page has the next `size` players. With `whole_ties`, it then runs on to the end of a tie.
+pub data Paging { size: Count, whole_ties: Bool = false }
 
 pub data Entry { player: Text, total: Int }
 pub data Row { rank: Int, entry: Entry }
@@ -105,12 +105,50 @@ pub fn Standings.rank(self, player: Str) -> Int? {
 pub fn Standings.page(self, number: Count, paging: Paging) -> List<Row> {
   claim @shows(result, page_of(@entries(), number, paging))
 
-  players = @order.size()
-  @rows(min((number - 1) * paging.size, players), min(number * paging.size, players))
+  start = @page_start(number, paging)
+  @rows(start, @page_end(start, paging))
+}
+
+// A page begins where the one before it ended, so a player who was added to that isn't shown again.
+fn Standings.page_start(self, number: Count, paging: Paging) -> Size {
+  if not paging.whole_ties { return min((number - 1) * paging.size, @order.size()) }
+
+  var start: Size = 0, reached = 1
+  while reached < number and start < @order.size() {
+    start = @page_end(start, paging)
+    reached += 1
+  }
+
+  start
+}
+
+// Returns the position just past the page that begins at `start`.
+fn Standings.page_end(self, start: Size, paging: Paging) -> Size {
+  end = min(start + paging.size, @order.size())
+  if not paging.whole_ties or end == @order.size() { return end }
+
+  lowest = @order.get(end - 1).total
+  @order.partition_point(entry => entry.total >= lowest)
 }
 
 pub spec fn page_of(entries: [Entry], number: Int, paging: Paging) -> [Entry] {
-  between(entries, (number - 1) * paging.size, number * paging.size)
+  between(entries, shown_by(entries, number - 1, paging), shown_by(entries, number, paging))
+}
+
+// How many entries are on the pages up to and including this one.
+spec fn shown_by(entries: [Entry], number: Int, paging: Paging) -> Int {
+  if number <= 0 { return 0 }
+  if not paging.whole_ties { return min(number * paging.size, entries.size) }
+  end_of_tie(entries, min(shown_by(entries, number - 1, paging) + paging.size, entries.size))
+}
+
+// Goes on from here for as long as the next entry has the same total as the one before it.
+spec fn end_of_tie(entries: [Entry], at: Int) -> Int {
+  if 0 < at < entries.size and entries[at].total == entries[at - 1].total {
+    end_of_tie(entries, at + 1)
+  } else {
+    at
+  }
 }
 
 // Returns the players just above and just below this one, best first, or none if this one isn't in

@@ -35,6 +35,14 @@ test "a tie keeps its rank across the end of a page" {
   expect Standings.new().page(1, Paging { size: 2 }).is_empty()
 }
 
+test "a page runs on to the end of a tie, and the next begins after it" {
+  (standings, paging) = (five_players(), Paging { size: 2, whole_ties: true })
+  expect brief(standings.page(1, paging)) == "1 ann, 2 bo, 2 cy, 2 di"
+  expect brief(standings.page(2, paging)) == "5 ed"
+  expect standings.page(each(3, 1_000_000_000), paging).is_empty()
+  expect Standings.new().page(1, paging).is_empty()
+}
+
 test "rivals are the players on each side, and there are fewer at the ends" {
   standings = five_players()
   expect standings.rivals("cy", 1).map(rows => brief(rows)) == "2 bo, 2 di"
