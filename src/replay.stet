@@ -170,7 +170,7 @@ fn questions_on_standings(standings: Standings, view: View) -> List<Question> {
     if is_page_to_audit(standings, view, number) { result.has(:page(number, view.paging)) }
   }
 
-  pages = standings.totals.size.ceil_div(view.paging.size) + 1
+  pages = standings.page_count(view.paging) + 1
   var questions = List.filled_by(pages, at => Question.page(at + 1, view.paging))
   for player in standings.totals.keys().sorted() {
     invariant every number: Count {

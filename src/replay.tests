@@ -10,10 +10,10 @@ with Stdout, Console = FakeStdout.new()
 fn row(rank: Int, player: Str, total: Int) -> Row { Row { rank, entry: Entry { player, total } } }
 
 // Bo and Cy tie behind Ann.
-fn opening() -> Replay {
+fn opening(whole_ties: Bool = false) -> Replay {
   var playing = Replay.new(
     Rules { best: 2, window: 7 },
-    View { paging: Paging { size: 2 }, rivals_each_side: 1 },
+    View { paging: Paging { size: 2, whole_ties }, rivals_each_side: 1 },
   )
   scores: List<(Text, Int)> = [("ann", 90), ("bo", 50), ("cy", 50)]
   for at, (player, score) in scores {
@@ -147,6 +147,40 @@ test "an audit reads one page past the end, however full the last one is" {
   expect pages.find_where(rows => rows.is_empty()) == pages.size - 1
   expect Legacy.rank.calls.map(call => call.args.player) == names
   expect Legacy.rivals.calls.map(call => call.args.player) == names
+}
+
+test "an audit reads one page past the end, however far the pages run on" {
+  (players, size, tied) = (each(0..=7), each(1..=3), each(1, 2, 3, 7))
+  paging = Paging { size, whole_ties: true }
+  var playing = Replay.new(Rules { best: 2, window: 7 }, View { paging, rivals_each_side: 1 })
+  names = List.filled_by(players, at => "p{at}")
+  for at, name in names {
+    playing.run(1, :change(:submit(Submission { id: name, player: name, score: 9 - at / tied })))
+  }
+
+  playing.run(2, :audit)
+  pages = Legacy.page.calls.map(call => call.result else [])
+  expect pages.flat_map(rows => rows.map(shown => shown.entry.player)) == names
+  expect pages.find_where(rows => rows.is_empty()) == pages.size - 1
+  expect Legacy.page.calls.all(call => call.args.paging == paging) and playing.differences == 0
+}
+
+test "an audit reports a page that Go ends in the middle of a tie" {
+  var playing = opening(whole_ties: true)
+  Legacy.page.answer_next([row(1, "ann", 90), row(2, "bo", 50)])
+  playing.run(4, :audit)
+  expect Stdout.out == """
+    DIFFERENCE at line 4, page 1
+      tree:
+        1  ann  90
+        2  bo   50
+        2  cy   50
+      Go:
+        1  ann  90
+        2  bo   50
+    audit: 11 answers compared, 1 difference
+
+    """
 }
 
 test "an audit finds a player that only Go has" {

@@ -109,6 +109,17 @@ pub fn Standings.page(self, number: Count, paging: Paging) -> List<Row> {
   @rows(start, @page_end(start, paging))
 }
 
+// Returns how many pages have anyone on them.
+pub fn Standings.page_count(self, paging: Paging) -> Size {
+  var pages: Size = 0, start: Size = 0
+  while start < @order.size() {
+    start = @page_end(start, paging)
+    pages += 1
+  }
+
+  pages
+}
+
 // A page begins where the one before it ended, so a player who was added to that isn't shown again.
 fn Standings.page_start(self, number: Count, paging: Paging) -> Size {
   if not paging.whole_ties { return min((number - 1) * paging.size, @order.size()) }
