@@ -39,6 +39,19 @@ LF or CR LF, and one with any other line break in the middle, such as a bare CR,
 | `results PLAYER` | Prints all the player's results, by highest score, then latest day, then id. |
 | `audit` | Compares every page, each ranked player's rank and rivals, and each known player's results. It prints only the differences and a count. |
 
+With `--whole-ties`, a page has its `--page-size` players, and then goes on for as long as the next
+player has the same total as the last one shown. The next page begins with the first player who
+hasn't been shown, so nobody is on two pages, and there can be fewer of them. Ranks, totals, rivals
+and results are the same with it as without. With `--page-size 2 --whole-ties`:
+
+    page 1:
+        1  ann  90
+        2  bo   70
+        2  cy   70
+        2  di   70
+    page 2:
+        5  ed  50
+
 A player is known once a submission of theirs has been accepted. While they're banned, `rank` and
 `rivals` say so and their submissions are refused. Their results go on ageing, and can be struck out
 and reinstated.

@@ -18,6 +18,7 @@ data Options {
   best: Count = 3,        // how many results count toward a total
   window: Count = 30,     // how many days a result is eligible for
   page_size: Count = 10,  // how many players are on a page
+  whole_ties: Bool,       // let each page run on to the end of a tie
   rivals: Count = 2,      // how many rivals to list on each side of a player
 }
 
@@ -46,6 +47,7 @@ fn play(options: Options) -> u8 {
   claim before Replay.run(playing, _, _) {
     options.gives(playing.both.season.rules)
       and playing.view.paging.size == options.page_size
+      and playing.view.paging.whole_ties == options.whole_ties
       and playing.view.rivals_each_side == options.rivals
   }
 
@@ -73,7 +75,10 @@ fn play(options: Options) -> u8 {
 
   var playing = Replay.new(
     Rules { best: options.best, window: options.window },
-    View { paging: Paging { size: options.page_size }, rivals_each_side: options.rivals },
+    View {
+      paging: Paging { size: options.page_size, whole_ties: options.whole_ties },
+      rivals_each_side: options.rivals,
+    },
   )
 
   var line_number = 0
