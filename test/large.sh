@@ -64,3 +64,26 @@ test "$(grep -c 'day 0  withheld$' out)" = 100000
 test "$(grep -c ': banned$' out)" = 100000
 printf 'rank p2: %s\n' banned 50000 75000 99999 > expected
 grep '^rank p2:' out | cmp - expected
+
+# 100,000 players tie in groups of 3,000, so each page of 7,000 runs on to 9,000. The pages still
+# show each of them once, in order.
+awk 'BEGIN {
+  for (i = 0; i < 100000; i++) printf "submit r%d p%05d %d\n", i, i, 33 - int(i / 3000)
+  for (page = 1; page <= 13; page++) print "page", page
+}' | "$PROGRAM" --page-size 7000 --whole-ties > out
+awk 'BEGIN {
+  for (i = 0; i < 100000; i++) {
+    if (i % 9000 == 0) print "page", i / 9000 + 1 ":"
+    printf "%d p%05d %d\n", i - i % 3000 + 1, i, 33 - int(i / 3000)
+  }
+  print "page 13: nobody\n100,013 answers compared, 0 differences"
+}' > expected
+awk '{ $1 = $1; print }' out | cmp - expected
+
+# Each of 100,000 players has a page of their own. Looking for a later page stops at the last one.
+awk -v most=$most 'BEGIN {
+  for (i = 1; i <= 100000; i++) print "submit r" i, "p" i, i
+  print "page 100000\npage", most
+}' | timeout 60 "$PROGRAM" --page-size 1 --whole-ties > out
+printf '%s\n' 'page 100000:' '    100000  p1  1' "page $most: nobody" > expected
+head -n 3 out | cmp - expected
