@@ -105,14 +105,37 @@ pub fn Standings.rank(self, player: Str) -> Int? {
 pub fn Standings.page(self, number: Count, paging: Paging) -> List<Row> {
   claim @shows(result, page_of(@entries(), number, paging))
 
+  // With whole ties, anyone who did just as well as a player on this page is on it too.
+  claim if paging.whole_ties {
+    every row in result {
+      every player, total in @totals {
+        if total == row.entry.total { result.any(other => other.entry.player == player) }
+      }
+    }
+  }
+
+  // Nobody gets onto a full page but by a tie.
+  claim every at, row in result {
+    if at >= paging.size {
+      paging.whole_ties and row.entry.total == result[paging.size - 1].entry.total
+    }
+  }
+
   start = @page_start(number, paging)
   @rows(start, @page_end(start, paging))
 }
 
 // Returns how many pages have anyone on them.
 pub fn Standings.page_count(self, paging: Paging) -> Size {
+  claim every number: Count {
+    (number > result) == page_of(@entries(), number, paging).is_empty()
+  }
+
   var pages: Size = 0, start: Size = 0
   while start < @order.size() {
+    invariant start == shown_by(@entries(), pages, paging)
+    invariant pages == 0 or shown_by(@entries(), pages - 1, paging) < @entries().size
+
     start = @page_end(start, paging)
     pages += 1
   }
@@ -122,10 +145,14 @@ pub fn Standings.page_count(self, paging: Paging) -> Size {
 
 // A page begins where the one before it ended, so a player who was added to that isn't shown again.
 fn Standings.page_start(self, number: Count, paging: Paging) -> Size {
+  claim result == shown_by(@entries(), number - 1, paging)
+
   if not paging.whole_ties { return min((number - 1) * paging.size, @order.size()) }
 
   var start: Size = 0, reached = 1
   while reached < number and start < @order.size() {
+    invariant 1 <= reached <= number and start == shown_by(@entries(), reached - 1, paging)
+
     start = @page_end(start, paging)
     reached += 1
   }
@@ -135,6 +162,9 @@ fn Standings.page_start(self, number: Count, paging: Paging) -> Size {
 
 // Returns the position just past the page that begins at `start`.
 fn Standings.page_end(self, start: Size, paging: Paging) -> Size {
+  spec full = min(start + paging.size, @entries().size)
+  claim result == if paging.whole_ties { end_of_tie(@entries(), full) } else { full }
+
   end = min(start + paging.size, @order.size())
   if not paging.whole_ties or end == @order.size() { return end }
 
@@ -148,6 +178,8 @@ pub spec fn page_of(entries: [Entry], number: Int, paging: Paging) -> [Entry] {
 
 // How many entries are on the pages up to and including this one.
 spec fn shown_by(entries: [Entry], number: Int, paging: Paging) -> Int {
+  claim 0 <= result <= entries.size
+
   if number <= 0 { return 0 }
   if not paging.whole_ties { return min(number * paging.size, entries.size) }
   end_of_tie(entries, min(shown_by(entries, number - 1, paging) + paging.size, entries.size))
@@ -155,11 +187,15 @@ spec fn shown_by(entries: [Entry], number: Int, paging: Paging) -> Int {
 
 // Goes on from here for as long as the next entry has the same total as the one before it.
 spec fn end_of_tie(entries: [Entry], at: Int) -> Int {
-  if 0 < at < entries.size and entries[at].total == entries[at - 1].total {
-    end_of_tie(entries, at + 1)
-  } else {
-    at
-  }
+  claim at <= result <= max(at, entries.size), not splits_tie(entries, result)
+  claim every i in at..result { 0 < at and entries[i].total == entries[at - 1].total }
+  decreases max(entries.size - at, 0)
+
+  if splits_tie(entries, at) { end_of_tie(entries, at + 1) } else { at }
+}
+
+spec fn splits_tie(entries: [Entry], at: Int) -> Bool {
+  0 < at < entries.size and entries[at].total == entries[at - 1].total
 }
 
 // Returns the players just above and just below this one, best first, or none if this one isn't in
@@ -250,7 +286,8 @@ pub spec fn pages_up_to(entries: [Entry], last: Int, paging: Paging) -> [Entry] 
 }
 
 proof fn pages_join_up(entries: [Entry], last: Size, paging: Paging) {
-  claim pages_up_to(entries, last, paging) == entries[..min(last * paging.size, entries.size)]
+  claim pages_up_to(entries, last, paging) == entries[..shown_by(entries, last, paging)]
+  claim shown_by(entries, last, paging) >= min(last * paging.size, entries.size)
 
   if last > 0 { pages_join_up(entries, last - 1, paging) }
 }
@@ -258,4 +295,22 @@ proof fn pages_join_up(entries: [Entry], last: Size, paging: Paging) {
 proof fn listed_once(standings: Standings, player: Text) {
   claim standings.entries().count(entry => entry.player == player)
     == Int(standings.totals.has(player))
+
+  entries = standings.entries()
+  prove every j in 0..entries.size {
+    every i in 0..j { entries[i].player != entries[j].player }
+  }
+
+  counted_once(entries, player)
+}
+
+proof fn counted_once(entries: [Entry], player: Text) {
+  require every j in 0..entries.size {
+    every i in 0..j { entries[i].player != entries[j].player }
+  }
+
+  claim entries.count(entry => entry.player == player)
+    == Int(entries.any(entry => entry.player == player))
+
+  if entries.size > 0 { counted_once(entries[..entries.size - 1], player) }
 }
