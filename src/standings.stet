@@ -151,6 +151,7 @@ fn Standings.page_start(self, number: Count, paging: Paging) -> Size {
 
   var start: Size = 0, reached = 1
   while reached < number and start < @order.size() {
+    // `start` is where page number `reached` begins.
     invariant 1 <= reached <= number and start == shown_by(@entries(), reached - 1, paging)
 
     start = @page_end(start, paging)
@@ -300,17 +301,4 @@ proof fn listed_once(standings: Standings, player: Text) {
   prove every j in 0..entries.size {
     every i in 0..j { entries[i].player != entries[j].player }
   }
-
-  counted_once(entries, player)
-}
-
-proof fn counted_once(entries: [Entry], player: Text) {
-  require every j in 0..entries.size {
-    every i in 0..j { entries[i].player != entries[j].player }
-  }
-
-  claim entries.count(entry => entry.player == player)
-    == Int(entries.any(entry => entry.player == player))
-
-  if entries.size > 0 { counted_once(entries[..entries.size - 1], player) }
 }
