@@ -80,6 +80,8 @@ A million results from 100,000 players take 10 to 30 seconds and 230 MB, plus Go
 that size Go adds 0.1 s to each question. An audit asks two for each player, so it takes 10 seconds
 for 3,000 players, and grows with the square. A change takes time in proportion to `--best`.
 A ban, a strike and an appeal for each of 100,000 players take about 4 seconds in all.
+With `--whole-ties`, a page is found by stepping through those before it, which adds about 0.03 s for
+page 100,000. A page with a tie of a million players takes about 15 seconds, with their submissions.
 
 ## What's proved
 Of the tree's side, for any season:
@@ -100,13 +102,17 @@ Of the tree's side, for any season:
 - A change is refused, for that reason, exactly when it reuses an id, is a banned player's
   submission, goes back a day, names a result or a player that isn't there, repeats a strike or a
   ban, or undoes one that isn't in force.
-- The pages, read in turn, show each ranked player once, by total and then by name.
+- The pages, read in turn, show each ranked player once, by total and then by name, with or without
+  `--whole-ties`. Each has the next `--page-size` players, or all who are left.
+- With `--whole-ties`, anyone who ties with a player on a page is on that page too. Nobody else is
+  added to a full page.
+- `--whole-ties` changes nobody's rank, total or rivals: these rules are the same with it as without.
 - A player's rivals are their neighbors in that order, and never include them.
 - The tree's counts are right, and no node has one side more than three times the weight of the other.
 
 Of the comparison, whatever Go answers:
 - Each side is opened once, with the options' `--best` and `--window`. Questions use their
-  `--page-size` and `--rivals`.
+  `--page-size`, `--whole-ties` and `--rivals`.
 - A line that's accepted gives the command that it spells, and only a blank line or a comment is
   skipped. Each command reaches both sides once, before the next line is read.
 - A line that spells a command is never rejected for its words or its numbers.
