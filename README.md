@@ -23,7 +23,8 @@ Build it with `stet build`, which needs Go and a C compiler. Keep tmp/main.forei
 
 With no file it reads standard input, and answers each line as it comes. Blank lines, and those
 that begin with #, are skipped. Every line, even a comment, has to be UTF-8. Lines are separated by
-LF or CR LF, and one with any other line break in the middle, such as a bare CR, is rejected.
+LF or CR LF, and one with any other line break in the middle, such as a bare CR, is rejected. So is
+a word with a control character or a text direction mark in it.
 
 | Line | What it does |
 |-|-|
@@ -77,8 +78,9 @@ would have ended with 0 ends with 101, and a 1 or a 2 stands. A closed pipe, as 
 it with 141.
 
 A million results from 100,000 players take 10 to 30 seconds and 230 MB, plus Go's own memory. At
-that size Go adds 0.1 s to each question. An audit asks two for each player, so it takes 10 seconds
-for 3,000 players, and grows with the square. A change takes time in proportion to `--best`.
+that size Go adds 0.1 s to each question. An audit asks two for each player, so for 3,000 players it
+takes 10 seconds if they have one result each, and 2 minutes if they have 30. It grows with the
+square of the players. A change takes time in proportion to `--best`.
 A ban, a strike and an appeal for each of 100,000 players take about 4 seconds in all.
 With `--whole-ties`, a page is found by stepping through those before it, which adds about 0.03 s for
 page 100,000. A page with a tie of a million players takes about 15 seconds, with their submissions.
@@ -89,7 +91,7 @@ Of the tree's side, for any season:
   to `rank`, `page` and `rivals` alike.
 - A total is the sum of the player's best results that are neither expired nor struck out, so the
   next best takes the place of one that goes. A ban that has ended or a strike that's been undone
-  makes no difference to it.
+  makes no difference to it, though a submission that was refused during the ban doesn't count.
 - A result is expired exactly when it's at least `--window` days old, so it never comes back.
 - A banned player is on no page, is nobody's rival and lowers nobody's rank. Their own rank and
   rivals are answered as banned, and nobody else's are.
@@ -99,47 +101,49 @@ Of the tree's side, for any season:
   they have one.
 - A submission adds just its result, a strike or its undoing changes just the result that it names, a
   `ban` or `unban` changes just that player's ban, and a refused change does nothing.
-- A change is refused, for that reason, exactly when it reuses an id, is a banned player's
-  submission, goes back a day, names a result or a player that isn't there, repeats a strike or a
-  ban, or undoes one that isn't in force.
+- A change is refused exactly when it reuses an id, is a banned player's submission, goes back a day,
+  names a result or a player that isn't there, repeats a strike or a ban, or undoes one that isn't in
+  force. The refusal has the right reason.
 - The pages, read in turn, show each ranked player once, by total and then by name, with or without
   `--whole-ties`. Each has the next `--page-size` players, or all who are left.
 - With `--whole-ties`, anyone who ties with a player on a page is on that page too. Nobody else is
   added to a full page.
 - `--whole-ties` changes nobody's rank, total or rivals: these rules are the same with it as without.
 - A player's rivals are their neighbors in that order, and never include them.
-- The tree's counts are right, and no node has one side more than three times the weight of the other.
+- The tree's counts are right, and it stays balanced, whatever order results come in.
 
 Of the comparison, whatever Go answers:
 - Each side is opened once, with the options' `--best` and `--window`. Questions use their
   `--page-size`, `--whole-ties` and `--rivals`.
-- A line that's accepted gives the command that it spells, and only a blank line or a comment is
-  skipped. Each command reaches both sides once, before the next line is read.
-- A line that spells a command is never rejected for its words or its numbers.
+- A line that's accepted is run as it's written, and only a blank line or a comment is skipped. Each
+  command reaches both sides once, before the next line is read.
+- A well-formed command, with its numbers in range, can be rejected only for its characters.
 - The two answers that are compared are the tree's, as above, and the one that came from Go for
   that same change or question.
 - An audit compares the rank and the rivals of each player that the tree ranks, the results of each
   that it knows, and every page up to and including the tree's first empty one.
-- Each difference is printed, by a report that's given its line's number, its change or question
-  and both answers. Equal answers never get that report. If the two agree on a `rank`, `page`,
-  `rivals` or `results` line, that answer is printed, and nothing else.
+- Each difference is printed, with its line's number, its change or question and both answers. Equal
+  answers are never reported as a difference.
+- If the two agree on a `rank`, `page`, `rivals` or `results` line, that answer is printed, and
+  nothing else.
 - A change that both refuse for the same reason is printed with it. One that both make prints nothing.
-- Whatever has been printed is flushed before Go is asked another question.
+- Whatever has been printed is written out before Go is asked another question.
 - A season ends with 2 exactly when its input can't be read or a line is rejected. Otherwise it's
-  played to the end, and the last line is made from the true counts. It then ends with 0 if every
-  pair of answers was equal, and with 1 if not.
+  played to the end of its input, and the last line has the true counts of answers and differences.
+  It then ends with 0 if every pair of answers was equal, and with 1 if not.
 
 ## Where the proofs stop
 - **At Go.** Nothing is proved about leaderboard/, or src/legacy.go, which converts to and from it.
   They and the tree are tested against a plain model on generated seasons, and against each other on
   long ones.
 - **At the input.** Reading the command line, its defaults, the 2 for a bad option and splitting the
-  input into lines are only tested. So is which lines are rejected for their characters: bad UTF-8,
-  a line break or a control character.
+  input into lines are only tested. So are the limits on numbers, and which characters get a line
+  rejected.
+- **At a file that changes.** A file is read only as far as its length when the run began. Lines that
+  are added later aren't played, and an edit in place can go unnoticed. The run can still end with 0.
 - **At the words.** It's proved which answers and counts are printed, and that a difference's report
-  begins with DIFFERENCE and its line. How src/report.stet turns the rest into text is only tested,
-  for differences by planting wrong answers in place of Go's. So are the line for an audit's count,
-  and the exit codes for lost output.
+  begins with DIFFERENCE and its line. Turning the rest into text, such as tables, marks and reasons,
+  is only tested. So are an audit's count, and the exit codes for lost output.
 - **At a crash.** It isn't proved that a run finishes. Any index or sum that the compiler can't show
   to be safe is checked at run time. If such a check fails, or Go crashes, the run stops with a panic,
   and never with 0.
