@@ -694,3 +694,32 @@ test "--help describes --whole-ties, which takes no value" with scenarios {
     expect run_command("--whole-ties=2 season").exit_code == 2
   })
 }
+
+test "an id that begins with a byte-order mark is listed with it" with scenarios {
+  input = """
+    submit \u{feff}r1 ann 900
+    submit r1 bo 70
+    results ann
+    disqualify \u{feff}r1
+    results ann
+    results bo
+    page 1
+    """
+
+  stdout = """
+    results ann:
+        \u{feff}r1  900  day 0  counted
+    results ann:
+        \u{feff}r1  900  day 0  struck out
+    results bo:
+        r1  70  day 0  counted
+    page 1:
+        1  bo  70
+    7 answers compared, 0 differences
+
+    """
+
+  with_tool(() => {
+    expect run_command("", input: input) == CommandResult { stdout }
+  })
+}
