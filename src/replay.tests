@@ -2,6 +2,7 @@
 import system { FakeStdout }
 import ./legacy { Legacy }
 import ./listing { Listed }
+import ./season { Refusal }
 import ./standings { Entry, Row }
 import ./store { Submission }
 
@@ -224,4 +225,71 @@ test "an audit goes on past a difference, and counts only its own" {
     """
 
   expect playing.compared == 16 and playing.differences == 3
+}
+
+// Code that tidies text tends to drop, trim, escape, join or replace these.
+const awkward: List<Text> = [
+  "\u{feff}",
+  "\u{200b}",
+  "\u{200d}",
+  "\u{ad}",
+  "\u{a0}",
+  "\u{3000}",
+  "e\u{301}",
+  "\u{fe0f}",
+  "\u{fffd}",
+  "İ",
+  "ﬁ",
+  "李",
+  "😀",
+  "דן",
+  "\"",
+  "\\",
+  "#",
+  "%",
+  "x".repeat(70),
+]
+
+type Awkward = Int where 0 <= it < awkward.size
+type Spelling = List<Awkward> where 1 <= it.size <= 4
+
+fn spell(spelling: Spelling) -> Text { spelling.map(at => awkward[at]).join("") }
+
+// Spacing aside, the line prints exactly this.
+fn Replay.expect_prints(edit self, line: Str, expected: Str) {
+  start = Stdout.out.size
+  @run(1, commands.parse(line) else panic("each line is a command"))
+  expect Stdout.out[start..].words().list() == expected.bytes.words().list()
+}
+
+test "every answer shows a name or an id exactly as it was submitted" (
+  of_name: Spelling,
+  of_id: Spelling,
+) {
+  (name, id) = (spell(of_name), spell(of_id))
+  var playing = opening()
+  playing.expect_prints("submit {id} {name} 99", "")
+  playing.expect_prints("rank {name}", "rank {name}: 1")
+  playing.expect_prints("page 1", "page 1: 1 {name} 99 2 ann 90")
+  playing.expect_prints("rivals ann", "rivals ann: 1 {name} 99 3 bo 50")
+  playing.expect_prints("rivals {name}", "rivals {name}: 2 ann 90")
+  playing.expect_prints("results {name}", "results {name}: {id} 99 day 0 counted")
+
+  refused: List<(Text, Refusal)> = [
+    ("submit {id} {name} 5", :id_in_use),
+    ("reinstate {id}", :not_struck_out),
+    ("disqualify {id}?{id}", :no_such_result),
+    ("ban {name}?{name}", :no_such_player),
+    ("ban {name}?{name} 3", :no_such_player),
+    ("unban {name}", :not_banned),
+  ]
+  for (line, refusal) in refused {
+    playing.expect_prints(line, "{line}: refused, as {refusal.reason}")
+  }
+
+  Legacy.results.answer_next([Listed { id, score: 99, day: 0, status: :spare }])
+  playing.expect_prints(
+    "results {name}",
+    "DIFFERENCE at line 1, results {name} tree: {id} 99 day 0 counted Go: {id} 99 day 0 spare",
+  )
 }
