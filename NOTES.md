@@ -23,6 +23,8 @@
    exactly when I have one.
 10. With `--whole-ties`, a page never ends in the middle of a tie.
 11. `--whole-ties` changes nobody's rank, total or rivals.
+12. Every name and id that an answer shows is exactly as it was submitted, so I can copy it into
+    another command.
 
 ## Other rules
 - The command and Go each keep a store of their own, so a wrong total on either side shows as a

@@ -63,4 +63,7 @@ fn table_of_results(listed: [Listed]) -> Text {
   indented(unicode.format_table(cells, [:left, :right, :left, :left]))
 }
 
-fn indented(lines: Str) -> Text { lines.lines().map(line => "    {line}").join("\n") }
+// This can't use `lines()`, which would drop a byte-order mark from the start of the first id.
+fn indented(lines: Str) -> Text {
+  lines.trim_suffix("\n").split('\n').map(line => "    {line}").join("\n")
+}
