@@ -723,3 +723,72 @@ test "an id that begins with a byte-order mark is listed with it" with scenarios
     expect run_command("", input: input) == CommandResult { stdout }
   })
 }
+
+test "a direction mark is part of a name, and takes no width" with scenarios {
+  input = """
+    submit d1 דן\u{200f} 80
+    submit a1 ann 90
+    submit b1 \u{200e}bo 7
+    page 1
+    rank דן\u{200f}
+    rank דן
+    rivals ann
+    ban דן\u{200f}
+    submit d2 דן\u{200f} 99
+    audit
+    """
+
+  stdout = """
+    page 1:
+        1  ann  90
+        2  דן\u{200f}   80
+        3  \u{200e}bo    7
+    rank דן\u{200f}: 2
+    rank דן: unranked
+    rivals ann:
+        2  דן\u{200f}  80
+        3  \u{200e}bo   7
+    submit d2 דן\u{200f} 99: refused, as that player is banned
+    audit: 9 answers compared, 0 differences
+    18 answers compared, 0 differences
+
+    """
+
+  with_tool(() => {
+    expect run_command("", input: input) == CommandResult { stdout }
+  })
+}
+
+test "ids that differ only by a direction mark are different ids" with scenarios {
+  input = """
+    submit \u{61c}r1 ann 50
+    submit r1 ann 40
+    submit r\u{200e}1 ann 30
+    disqualify r\u{200e}1
+    results ann
+    """
+
+  stdout = """
+    results ann:
+        \u{61c}r1  50  day 0  counted
+        r1  40  day 0  counted
+        r\u{200e}1  30  day 0  struck out
+    5 answers compared, 0 differences
+
+    """
+
+  with_tool(() => {
+    expect run_command("", input: input) == CommandResult { stdout }
+  })
+}
+
+test "a direction override still ends the run with 2" with scenarios {
+  input = "submit a1 ann\u{200e} 90\nrank ann\u{200e}\nsubmit b1 bo\u{202e} 70\npage 1\n"
+  with_tool(() => {
+    expect run_command("", input: input) == CommandResult {
+      exit_code: 2,
+      stdout: "rank ann\u{200e}: 1\n",
+      stderr: "rank-shadow: line 3: a word has a control character in it\n",
+    }
+  })
+}
