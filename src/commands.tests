@@ -25,6 +25,30 @@ test "any name and any number in range is accepted" (score: Score, day: Day, pag
   }
 }
 
+// These are listed here, so that a change in the library's idea of what's unsafe can't go unseen.
+table is_ruled_out(code: Int) -> Bool {
+  0..=0x20 or 0x7f..=0x9f            => true  // controls, and the space between words
+  0x2028 or 0x2029                   => true  // line and paragraph separators
+  0x202a..=0x202e or 0x2066..=0x2069 => true  // direction embeddings, overrides and isolates
+  0x10fe80..=0x10feff                => true  // Stet's stand-ins for bytes that aren't UTF-8
+  else                               => false
+}
+
+test "a name or an id can have any character anywhere, but for those that are ruled out" {
+  plane = each(0..=16)
+  for code in plane * 0x10000..(plane + 1) * 0x10000 {
+    char = Char.of(u32(code)) else continue
+    word = "{char}a{char}b{char}"
+    if is_ruled_out(code) {
+      expect parse("submit {word} ann 5") fails _
+      expect parse("submit r1 {word} 5") fails _
+    } else {
+      expect parse("submit {word} {word} 5")
+        == :change(:submit(Submission { id: word, player: word, score: 5 }))
+    }
+  }
+}
+
 test "blank lines and comments are skipped" {
   expect parse(each("", " \t", "# day 3", "  #x")) is none
 }

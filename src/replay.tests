@@ -232,6 +232,9 @@ const awkward: List<Text> = [
   "\u{feff}",
   "\u{200b}",
   "\u{200d}",
+  "\u{200e}",
+  "\u{200f}",
+  "\u{61c}",
   "\u{ad}",
   "\u{a0}",
   "\u{3000}",
