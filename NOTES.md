@@ -31,6 +31,8 @@
   difference. Neither is saved: the season's file is the record.
 - Players who tie are listed by name, in byte order. Names are compared exactly: Ann isn't ann.
 - Names and ids may be any length, and may look alike. A table's rows are padded to the longest.
+- A direction mark in a number or a command's own word makes a bad line, as any stray character does.
+- If Go answers with a control character in a name or an id, its table shows U+FFFD in that place.
 - A player with no eligible result isn't in the standings. One whose results are all 0 is.
 - An accepted result's id is never free again, even once the result has expired or been struck out.
 - An expired result can still be disqualified or reinstated, which changes no total.

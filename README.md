@@ -24,7 +24,10 @@ Build it with `stet build`, which needs Go and a C compiler. Keep tmp/main.forei
 With no file it reads standard input, and answers each line as it comes. Blank lines, and those
 that begin with #, are skipped. Every line, even a comment, has to be UTF-8. Lines are separated by
 LF or CR LF, and one with any other line break in the middle, such as a bare CR, is rejected. So is
-a word with a control character or a text direction mark in it.
+a word with a control character in it, or a text direction override, embedding or isolate.
+
+Names and ids are compared exactly, and printed as they were submitted. The invisible direction marks
+U+200E, U+200F and U+061C are ordinary characters in them, and take no width in a table.
 
 | Line | What it does |
 |-|-|

@@ -50,10 +50,7 @@ pub fn parse(line: [u8]) -> Command? {
   words = text.words().list()
   if words.is_empty() or words[0].starts_with("#") { return none }
 
-  // Names are printed back, so they mustn't be able to redraw the report.
-  if words.any(word => word.char_list().any(char => char.is_unsafe_to_print())) {
-    fail Problem.control_character
-  }
+  if words.any(word => word.char_list().any(is_control)) { fail Problem.control_character }
 
   match words {
     ["submit", id, player, score] =>
@@ -71,6 +68,12 @@ pub fn parse(line: [u8]) -> Command? {
     ["audit"] => :audit
     else => fail Problem.unknown_command
   }
+}
+
+// Names are printed back, so they mustn't be able to redraw the report. The three direction marks
+// can't: each acts as an unseen letter would, and they're common in Hebrew and Arabic.
+pub fn is_control(char: Char) -> Bool {
+  char.is_unsafe_to_print() and char is not '\u{200e}' | '\u{200f}' | '\u{61c}'
 }
 
 spec fn spells(words: [List<u8>], command: Command) -> Bool {

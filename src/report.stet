@@ -1,5 +1,6 @@
 // The words that the command prints.
 import unicode
+import ./commands
 import ./listing { Listed }
 import ./season { Change }
 import ./shadow { Answer, Answers, Question }
@@ -53,17 +54,51 @@ pub fn summary(compared: Int, differences: Int) -> Text {
 }
 
 fn table_of_rows(rows: [Row]) -> Text {
-  cells: List<List<Text>> = rows.map(row => ["{row.rank}", row.entry.player, "{row.entry.total}"])
-  indented(unicode.format_table(cells, [:right, :left, :right]))
+  cells: List<List<Text>> =
+    rows.map(row => ["{row.rank}", without_controls(row.entry.player), "{row.entry.total}"])
+  indented_table(cells, [:right, :left, :right])
 }
 
 fn table_of_results(listed: [Listed]) -> Text {
-  cells: List<List<Text>> =
-    listed.map(each => [each.id, "{each.score}", "day {each.day}", each.status.label])
-  indented(unicode.format_table(cells, [:left, :right, :left, :left]))
+  cells: List<List<Text>> = listed.map(each => [
+    without_controls(each.id),
+    "{each.score}",
+    "day {each.day}",
+    each.status.label,
+  ])
+  indented_table(cells, [:left, :right, :left, :left])
 }
 
-// This can't use `lines()`, which would drop a byte-order mark from the start of the first id.
-fn indented(lines: Str) -> Text {
-  lines.trim_suffix("\n").split('\n').map(line => "    {line}").join("\n")
+// Nothing that can be submitted is changed, but a wrong answer from Go could hold anything.
+fn without_controls(word: Str) -> Text {
+  var shown = ""
+  for char in word.chars {
+    shown.push_char(if commands.is_control(char) { '\u{fffd}' } else { char })
+  }
+
+  shown
+}
+
+// Each cell is printed as it is. unicode.format_table would leave out its direction marks.
+fn indented_table(rows: [List<Text>], alignments: [unicode.Align]) -> Text {
+  widths = List.filled_by(alignments.size, column => column_width(rows, column))
+  lines = rows.map(cells => {
+    var line = "  "
+    for column, cell in cells {
+      line.add("  ")
+      line.add(match alignments[column] {
+        :right => unicode.pad_start(cell, widths[column])
+        :left if column == cells.size - 1 => cell
+        :left => unicode.pad_end(cell, widths[column])
+      })
+    }
+
+    line
+  })
+
+  lines.join("\n")
+}
+
+fn column_width(rows: [List<Text>], column: Int) -> Int {
+  rows.map(cells => unicode.display_width(cells[column])).max() else 0
 }

@@ -1,4 +1,3 @@
-import ./commands
 import ./standings { Entry }
 
 fn row(rank: Int, player: Str, total: Int) -> Row { Row { rank, entry: Entry { player, total } } }
@@ -18,4 +17,11 @@ test "a table shows any character that can be submitted, at either end of a name
     expect labeled("a", :rows([row(1, word, 5)])) == "a:\n    1  {word}  5"
     expect labeled("a", :results([counted(word, 5)])) == "a:\n    {word}  5  day 0  counted"
   }
+}
+
+test "a control character in Go's answer can't redraw the report" {
+  word = "a{each("\n", "\r", "\x1b", "\u{9b}", "\u{2028}", "\u{202e}", "\u{2066}")}b"
+  expect labeled("Go", :rows([row(1, word, 5), row(2, "anna", 4)]))
+    == "Go:\n    1  a\u{fffd}b   5\n    2  anna  4"
+  expect labeled("Go", :results([counted(word, 5)])) == "Go:\n    a\u{fffd}b  5  day 0  counted"
 }
