@@ -792,3 +792,59 @@ test "a direction override still ends the run with 2" with scenarios {
     }
   })
 }
+
+test "a name that's over 64 columns wide pads nobody else's row" with scenarios {
+  wide = "y".repeat(65)
+  input = """
+    submit a1 ann 100
+    submit b1 bo 0
+    submit y1 {wide} 0
+    submit z1 zed 0
+    page 1
+    rivals zed
+    """
+
+  stdout = """
+    page 1:
+        1  ann  100
+        2  bo     0
+        2  {wide}    0
+        2  zed    0
+    rivals zed:
+        2  bo  0
+        2  {wide}  0
+    6 answers compared, 0 differences
+
+    """
+
+  with_tool(() => {
+    expect run_command("--page-size 2 --whole-ties", input: input) == CommandResult { stdout }
+  })
+}
+
+test "an id of 64 columns sets its column's width, and one of 65 doesn't" with scenarios {
+  (widest, wide) = ("x".repeat(64), "y".repeat(65))
+  input = """
+    submit r1 ann 900
+    submit {wide} ann 80
+    results ann
+    submit {widest} ann 7
+    results ann
+    """
+
+  stdout = """
+    results ann:
+        r1  900  day 0  counted
+        {wide}   80  day 0  counted
+    results ann:
+        r1{" ".repeat(62)}  900  day 0  counted
+        {wide}   80  day 0  counted
+        {widest}    7  day 0  counted
+    5 answers compared, 0 differences
+
+    """
+
+  with_tool(() => {
+    expect run_command("", input: input) == CommandResult { stdout }
+  })
+}

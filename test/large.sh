@@ -87,3 +87,22 @@ awk -v most=$most 'BEGIN {
 }' | timeout 60 "$PROGRAM" --page-size 1 --whole-ties > out
 printf '%s\n' 'page 100000:' '    100000  p1  1' "page $most: nobody" > expected
 head -n 3 out | cmp - expected
+
+# A name of 10,000 letters is in a tie with 20,000 others. It's printed in full, and swells no other
+# row. Nor does such an id, among a player's 20,000 results.
+long=$(awk 'BEGIN { for (i = 0; i < 10000; i++) printf "y" }')
+awk -v long="$long" 'BEGIN {
+  for (i = 0; i < 20000; i++) print "submit r" i, "p" i, 0
+  print "submit last", long, "0\npage 1"
+}' | "$PROGRAM" --whole-ties > out
+test "$(wc -c < out)" -lt 1000000
+test "$(wc -l < out)" = 20003
+grep -qxF "    1  $long  0" out
+
+awk -v long="$long" 'BEGIN {
+  for (i = 0; i < 20000; i++) print "submit r" i, "ann", 0
+  print "submit", long, "ann 0\nresults ann"
+}' | "$PROGRAM" > out
+test "$(wc -c < out)" -lt 1000000
+test "$(wc -l < out)" = 20003
+grep -qxF "    $long  0  day 0  spare" out
