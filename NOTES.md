@@ -25,12 +25,13 @@
 11. `--whole-ties` changes nobody's rank, total or rivals.
 12. Every name and id that an answer shows is exactly as it was submitted, so I can copy it into
     another command.
+13. A name or an id that's wider than 64 columns adds no padding to anyone else's row.
 
 ## Other rules
 - The command and Go each keep a store of their own, so a wrong total on either side shows as a
   difference. Neither is saved: the season's file is the record.
 - Players who tie are listed by name, in byte order. Names are compared exactly: Ann isn't ann.
-- Names and ids may be any length, and may look alike. A table's rows are padded to the longest.
+- Names and ids may look alike.
 - A direction mark in a number or a command's own word makes a bad line, as any stray character does.
 - If Go answers with a control character in a name or an id, its table shows U+FFFD in that place.
 - A player with no eligible result isn't in the standings. One whose results are all 0 is.

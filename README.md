@@ -27,7 +27,9 @@ LF or CR LF, and one with any other line break in the middle, such as a bare CR,
 a word with a control character in it, or a text direction override, embedding or isolate.
 
 Names and ids are compared exactly, and printed as they were submitted. The invisible direction marks
-U+200E, U+200F and U+061C are ordinary characters in them, and take no width in a table.
+U+200E, U+200F and U+061C are ordinary characters in them, and take no width in a table. They can
+be any length. One that's more than 64 columns wide doesn't count toward its column's width: it's
+printed in full with no padding, and moves only the rest of its own row to the right.
 
 | Line | What it does |
 |-|-|

@@ -6,6 +6,9 @@ import ./season { Change }
 import ./shadow { Answer, Answers, Question }
 import ./standings { Row }
 
+// A wider name or id sticks out of its column, so that it can't swell every other row.
+const max_column_width = 64
+
 pub fn describe_change(change: Change) -> Text {
   match change {
     :submit(submission) => "submit {submission.id} {submission.player} {submission.score}"
@@ -100,5 +103,6 @@ fn indented_table(rows: [List<Text>], alignments: [unicode.Align]) -> Text {
 }
 
 fn column_width(rows: [List<Text>], column: Int) -> Int {
-  rows.map(cells => unicode.display_width(cells[column])).max() else 0
+  widths = rows.map(cells => unicode.display_width(cells[column]))
+  widths.filter(width => width <= max_column_width).max() else 0
 }
