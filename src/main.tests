@@ -1,5 +1,6 @@
 // These tests run the real main on a simulated machine, with the real Go code.
-import server/scenarios { CommandResult, run_command }
+import sim
+import server/scenarios { CommandResult, remove_file, run_command, write_file }
 import ./legacy { Legacy }
 
 const opening = """
@@ -846,5 +847,36 @@ test "an id of 64 columns sets its column's width, and one of 65 doesn't" with s
 
   with_tool(() => {
     expect run_command("", input: input) == CommandResult { stdout }
+  })
+}
+
+const changed_warning = "rank-shadow: warning: the file changed during the run, so these answers may not be for the file as it is now\n"
+
+// It takes several reads, so a change can come between those of its first and last lines.
+fn long_season(player: Str) -> Text {
+  "submit r1 {player} 5\n" + "# filler\n".repeat(2000) + "rank {player}\n"
+}
+
+test "whenever its file changes, a run answers for the new file, warns or fails" with scenarios {
+  changed: Text? = each(long_season("p1") + "rank p2\n", long_season("k1"), "rank p1\n", "", none)
+  operation = each(1..=12)
+  scenarios.run(main, autostart: false, files: [("season", long_season("p1"))], () => {
+    (ran, change) = sim.pause_at_file_operation(
+      operation,
+      1m,
+      () => run_command("season"),
+      _ => if changed is some(text) { write_file("season", text) } else { remove_file("season") },
+    )
+
+    if operation == 12 { expect change is none }  // So no operation was left out.
+    if change is none { expect ran.exit_code == 0 and ran.stderr == "" }
+
+    if ran.exit_code == 2 {
+      // Only a file that has shrunk or gone can keep a run from reaching its end.
+      expect (changed else "").size < long_season("p1").size
+      expect ran.stderr.starts_with("rank-shadow: \"season\": ") and ran.stdout == ""
+    } else {
+      expect ran == run_command("season") or (ran.exit_code, ran.stderr) == (0, changed_warning)
+    }
   })
 }
