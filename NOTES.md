@@ -42,3 +42,5 @@
 - A ban that would end after the last possible day is accepted, and lasts until it's lifted.
 - An audit needn't ask for the rank of a player who's banned or unranked.
 - Each answer and difference is written out at once, so a run that's interrupted keeps them.
+- A file counts as gone if its name leads to another file, even one of the same length and time, or
+  if it can no longer be looked at. Links are followed, so `/dev/stdin` is checked if it leads to a file.

@@ -82,6 +82,21 @@ can't be used stops the run with 2, even after a difference. If output can't be 
 would have ended with 0 ends with 101, and a 1 or a 2 stands. A closed pipe, as after `| head`, stops
 it with 141.
 
+A file is read only as far as its length when the run began, so lines that are added later aren't
+played. If a run reaches the end of an ordinary file that's named on the command line, and the file
+is gone or replaced, or its length or its time of last change isn't what it was at the start, it
+prints this on standard error. The output and the exit code are the same as without it.
+
+    rank-shadow: warning: the file changed during the run, so these answers may not be for the file as it is now
+
+That check has limits:
+- It doesn't compare contents. It misses an edit that keeps the length and the time: one that puts
+  the time back, as `cp -p` can, one within a tick of the disk's clock after the change before it, and
+  some writes through a memory mapping. A mere `touch` does get the warning.
+- It's made once, at the end. A run that a bad line or a signal stops first gives no warning. One whose
+  file shrinks before it has all been read does, and then ends with 2 and "it's busy".
+- Standard input isn't checked, even after `< FILE`, and nor is a named pipe.
+
 A million results from 100,000 players take 10 to 30 seconds and 230 MB, plus Go's own memory. At
 that size Go adds 0.1 s to each question. An audit asks two for each player, so for 3,000 players it
 takes 10 seconds if they have one result each, and 2 minutes if they have 30. It grows with the
@@ -144,11 +159,12 @@ Of the comparison, whatever Go answers:
 - **At the input.** Reading the command line, its defaults, the 2 for a bad option and splitting the
   input into lines are only tested. So are the limits on numbers, and which characters get a line
   rejected.
-- **At a file that changes.** A file is read only as far as its length when the run began. Lines that
-  are added later aren't played, and an edit in place can go unnoticed. The run can still end with 0.
+- **At a file that changes.** The proofs are about the lines that were read, which can be part old and
+  part new. The warning is only tested.
 - **At the words.** It's proved which answers and counts are printed, and that a difference's report
   begins with DIFFERENCE and its line. Turning the rest into text, such as tables, marks and reasons,
-  is only tested. So are an audit's count, and the exit codes for lost output.
+  is only tested. So is showing each name and id exactly, though with every character, and so are an
+  audit's count and the exit codes for lost output.
 - **At a crash.** It isn't proved that a run finishes. Any index or sum that the compiler can't show
   to be safe is checked at run time. If such a check fails, or Go crashes, the run stops with a panic,
   and never with 0.

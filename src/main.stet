@@ -73,6 +73,9 @@ fn play(options: Options) -> u8 {
       and last Console.print(summary) returned _
   }
 
+  // This comes before the file is opened, so that no change can slip in between.
+  at_start = stat_of_ordinary(options.file)
+
   var playing = Replay.new(
     Rules { best: options.best, window: options.window },
     View {
@@ -96,12 +99,33 @@ fn play(options: Options) -> u8 {
     return match e {
       commands.Problem(problem) =>
         io.report(2, "rank-shadow: line {line_number}: {problem.message}")
-      io.Error(reason) => io.report(2, "rank-shadow: {reason}")
+      io.Error(error) => {
+        // This is how the reader reports that it reached the end early, in a file that has shrunk.
+        if error.reason is :busy { warn_if_changed(options.file, at_start) }
+        io.report(2, "rank-shadow: {error}")
+      }
     }
   }
 
+  warn_if_changed(options.file, at_start)
   Console.print(report.summary(playing.compared, playing.differences))
   if playing.differences == 0 { 0 } else { 1 }
+}
+
+fn warn_if_changed(file: cli.FileOrDash?, at_start: io.Stat?) {
+  if at_start is not none and stat_of_ordinary(file) != at_start {
+    Log.line(
+      "rank-shadow: warning: the file changed during the run, so these answers may not be for the file as it is now"
+    )
+  }
+}
+
+// Returns none unless the name leads to an ordinary file now. A failure mustn't change the exit
+// code: at the start, opening the file reports it, and at the end, the file is as good as gone.
+fn stat_of_ordinary(file: cli.FileOrDash?) -> io.Stat? {
+  path = try file?.path()
+  stat = try (io.stat(path) catch _ { none })
+  if stat.kind is :file { stat } else { none }
 }
 
 spec fn Options.gives(self, rules: Rules) -> Bool {

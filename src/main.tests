@@ -857,7 +857,7 @@ fn long_season(player: Str) -> Text {
   "submit r1 {player} 5\n" + "# filler\n".repeat(2000) + "rank {player}\n"
 }
 
-test "whenever its file changes, a run answers for the new file, warns or fails" with scenarios {
+test "whenever its file changes, a run warns or does as it would on the new file" with scenarios {
   changed: Text? = each(long_season("p1") + "rank p2\n", long_season("k1"), "rank p1\n", "", none)
   operation = each(1..=12)
   scenarios.run(main, autostart: false, files: [("season", long_season("p1"))], () => {
@@ -871,12 +871,33 @@ test "whenever its file changes, a run answers for the new file, warns or fails"
     if operation == 12 { expect change is none }  // So no operation was left out.
     if change is none { expect ran.exit_code == 0 and ran.stderr == "" }
 
-    if ran.exit_code == 2 {
-      // Only a file that has shrunk or gone can keep a run from reaching its end.
+    if ran.exit_code == 2 and ran != run_command("season") {
+      // The file ended early. On the fake disk, so does one that's removed while it's open.
       expect (changed else "").size < long_season("p1").size
-      expect ran.stderr.starts_with("rank-shadow: \"season\": ") and ran.stdout == ""
+      expect ran.stderr == changed_warning + "rank-shadow: \"season\": it's busy\n"
     } else {
       expect ran == run_command("season") or (ran.exit_code, ran.stderr) == (0, changed_warning)
     }
+  })
+}
+
+test "a warning leaves a difference's 1, and a bad line ends the run without one" with scenarios {
+  (last_line, exit_code, stderr) = each(
+    ("", 1, changed_warning),
+    ("page 0", 2, "rank-shadow: line 2003: a page is a whole number from 1 to 1,000,000,000\n"),
+  )
+
+  season = long_season("p1") + last_line
+  scenarios.run(main, autostart: false, files: [("season", season)], () => {
+    Legacy.rank.answer_next(:unranked)
+    (ran, _) = sim.pause_at_file_operation(
+      5,  // one of its reads
+      1m,
+      () => run_command("season"),
+      _ => write_file("season", season + "\n"),
+    )
+
+    expect ran.stdout.starts_with("DIFFERENCE at line 2002, rank p1\n")
+    expect ran.exit_code == exit_code and ran.stderr == stderr
   })
 }

@@ -27,3 +27,20 @@ during() {
 named='"$PROGRAM" season'
 during 'echo rank p2 >> season' "$named" warning
 during 'printf "submit r1 k1" | dd of=season conv=notrunc 2> /dev/null' "$named" warning
+during 'touch -t 201901010000 season' "$named" warning
+during 'echo >> season; touch -r original season' "$named" warning
+during 'rm season' "$named" warning
+during 'cp -p original new; mv new season' "$named" warning
+
+ln -s season link
+during 'echo >> season' '"$PROGRAM" link' warning
+
+# A warning that can't be written changes nothing else.
+during 'echo >> season' "$named 2>&-" /dev/null
+
+# There's none for a file that hasn't changed, for standard input or for a named pipe.
+during 'cat season > /dev/null; chmod 400 season' "$named" /dev/null
+during 'echo >> season' '"$PROGRAM" < season' /dev/null
+during 'echo >> season' '"$PROGRAM" - < season' /dev/null
+mkfifo pipe
+during 'rm pipe; touch pipe' 'cat season > pipe & "$PROGRAM" pipe' /dev/null
