@@ -1,10 +1,7 @@
 # Notes
 
 ## Open questions about the spec
-- With `--whole-ties`, where does a page begin if the one before it ran on? The ticket doesn't say,
-  and none of its cases shows it. It begins with the first player not yet shown, and has its own
-  `--page-size` players. Beginning where it does without the option would show some players twice,
-  against rule 3. So a player's page number can change with the option, and there can be fewer pages.
+None.
 
 ## Rules that must always hold
 1. My rank is exactly one more than the number of players in the standings with higher totals.
@@ -31,7 +28,6 @@
 - The command and Go each keep a store of their own, so a wrong total on either side shows as a
   difference. Neither is saved: the season's file is the record.
 - Players who tie are listed by name, in byte order. Names are compared exactly: Ann isn't ann.
-- Names and ids may look alike.
 - A direction mark in a number or a command's own word makes a bad line, as any stray character does.
 - If Go answers with a control character in a name or an id, its table shows U+FFFD in that place.
 - A player with no eligible result isn't in the standings. One whose results are all 0 is.
@@ -40,7 +36,7 @@
 - A player stays known, and can be banned, even once all their results have expired or been struck out.
 - A ban's length can't be changed but by lifting it and banning again, which counts from that day.
 - A ban that would end after the last possible day is accepted, and lasts until it's lifted.
-- An audit needn't ask for the rank of a player who's banned or unranked.
+- An audit needn't ask for the rank of a player who's banned or unranked, and has no time limit.
 - Each answer and difference is written out at once, so a run that's interrupted keeps them.
 - A file counts as gone if its name leads to another file, even one of the same length and time, or
   if it can no longer be looked at. Links are followed, so `/dev/stdin` is checked if it leads to a file.

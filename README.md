@@ -24,7 +24,8 @@ Build it with `stet build`, which needs Go and a C compiler. Keep tmp/main.forei
 With no file it reads standard input, and answers each line as it comes. Blank lines, and those
 that begin with #, are skipped. Every line, even a comment, has to be UTF-8. Lines are separated by
 LF or CR LF, and one with any other line break in the middle, such as a bare CR, is rejected. So is
-a word with a control character in it, or a text direction override, embedding or isolate.
+a word with a control character in it, or a text direction override, embedding or isolate. A last
+line with no line end is played like any other, with no warning.
 
 Names and ids are compared exactly, and printed as they were submitted. The invisible direction marks
 U+200E, U+200F and U+061C are ordinary characters in them, and take no width in a table. They can
@@ -61,6 +62,11 @@ and results are the same with it as without. With `--page-size 2 --whole-ties`:
 A player is known once a submission of theirs has been accepted. While they're banned, `rank` and
 `rivals` say so and their submissions are refused. Their results go on ageing, and can be struck out
 and reinstated.
+
+**Moderators: a ban is of one exact name.** A name that differs only by an invisible character, such
+as a zero-width space (U+200B) or a direction mark, is another player. So a banned player can come
+back under a name that looks the same. To ban that one too, copy it from a page and don't retype it.
+Take in any invisible character at either end, which `| cat -A` shows.
 
 `results` marks each result with the first of these that applies: `struck out`, `expired`, `withheld`
 (the player is banned), `counted` (the first `--best` of those left) and `spare`. With `--best 1`:

@@ -901,3 +901,12 @@ test "a warning leaves a difference's 1, and a bad line ends the run without one
     expect ran.exit_code == exit_code and ran.stderr == stderr
   })
 }
+
+test "a name that only looks like a banned player's is another player's" with scenarios {
+  season = "submit a1 ann 900\nban ann\nsubmit a2 ann\u{200b} 950\nrank ann\nrank ann\u{200b}"
+  stdout = "rank ann: banned\nrank ann\u{200b}: 1\n5 answers compared, 0 differences\n"
+  with_tool(() => {
+    write_file("season.txt", season)
+    expect run_command("season.txt") == CommandResult { stdout }
+  })
+}
