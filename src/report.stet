@@ -85,21 +85,20 @@ fn without_controls(word: Str) -> Text {
 // Each cell is printed as it is. unicode.format_table would leave out its direction marks.
 fn indented_table(rows: [List<Text>], alignments: [unicode.Align]) -> Text {
   widths = List.filled_by(alignments.size, column => column_width(rows, column))
-  lines = rows.map(cells => {
-    var line = "  "
+  var text = ""
+  for at, cells in rows {
+    if at > 0 { text.add("\n") }
     for column, cell in cells {
-      line.add("  ")
-      line.add(match alignments[column] {
+      text.add(if column == 0 { "    " } else { "  " })
+      text.add(match alignments[column] {
         :right => unicode.pad_start(cell, widths[column])
-        :left if column == cells.size - 1 => cell
+        :left if column == cells.size - 1 => cell  // No line ends with spaces.
         :left => unicode.pad_end(cell, widths[column])
       })
     }
+  }
 
-    line
-  })
-
-  lines.join("\n")
+  text
 }
 
 fn column_width(rows: [List<Text>], column: Int) -> Int {
