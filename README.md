@@ -66,7 +66,7 @@ and reinstated.
 **Moderators: a ban is of one exact name.** A name that differs only by an invisible character, such
 as a zero-width space (U+200B) or a direction mark, is another player. So a banned player can come
 back under a name that looks the same. To ban that one too, copy it from a page and don't retype it.
-Take in any invisible character at either end, which `| cat -A` shows.
+Take care to include any invisible character at either end, which `| cat -A` shows.
 
 `results` marks each result with the first of these that applies: `struck out`, `expired`, `withheld`
 (the player is banned), `counted` (the first `--best` of those left) and `spare`. With `--best 1`:
@@ -169,8 +169,8 @@ Of the comparison, whatever Go answers:
   part new. The warning is only tested.
 - **At the words.** It's proved which answers and counts are printed, and that a difference's report
   begins with DIFFERENCE and its line. Turning the rest into text, such as tables, marks and reasons,
-  is only tested. So is showing each name and id exactly, though with every character, and so are an
-  audit's count and the exit codes for lost output.
+  is only tested. So are an audit's count, and the exit codes for lost output. That names and ids are
+  shown exactly is tested with every character, and the padding with names of drawn widths.
 - **At a crash.** It isn't proved that a run finishes. Any index or sum that the compiler can't show
   to be safe is checked at run time. If such a check fails, or Go crashes, the run stops with a panic,
   and never with 0.
