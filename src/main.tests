@@ -3,6 +3,8 @@ import sim
 import server/scenarios { CommandResult, remove_file, run_command, write_file }
 import ./legacy { Legacy }
 
+with scenarios
+
 const opening = """
   submit a1 ann 90
   day 3
@@ -13,11 +15,26 @@ const opening = """
 
   """
 
-fn with_tool(scene: fn()) {
-  scenarios.run(main, autostart: false, files: [("season", opening + "rank ann\n")], scene)
+const short_season = opening + "rank ann\n"
+
+// Three of the five players tie, behind Ann and ahead of Ed.
+const tied_opening = """
+  submit d1 di 70
+  submit a1 ann 90
+  submit c1 cy 70
+  submit e1 ed 50
+  submit b1 bo 70
+
+  """
+
+// Each run has a new machine, whose disk has just these files.
+fn run_tool(arguments: Str, input: Str = "", files: [(Str, [u8])] = []) -> CommandResult {
+  var ran = CommandResult {}
+  scenarios.run(main, autostart: false, files: files, () => { ran = run_command(arguments, input) })
+  ran
 }
 
-test "questions are answered as the season goes on" with scenarios {
+test "questions are answered as the season goes on" {
   input = opening + """
     page 1
     # Ann's 30 takes the place of her 70.
@@ -48,67 +65,52 @@ test "questions are answered as the season goes on" with scenarios {
 
     """
 
-  with_tool(() => {
-    expect run_command("--best 2 --window 7 --page-size 2 --rivals 1", input: input)
-      == CommandResult { stdout }
-  })
+  expect run_tool("--best 2 --window 7 --page-size 2 --rivals 1", input) == CommandResult { stdout }
 }
 
-test "the season can be in a file, or be empty" with scenarios {
-  with_tool(() => {
-    expect run_command("season")
-      == CommandResult { stdout: "rank ann: 1\n7 answers compared, 0 differences\n" }
-    expect run_command("-", input: "")
-      == CommandResult { stdout: "0 answers compared, 0 differences\n" }
-  })
+test "the season can be in a file, or be empty" {
+  expect run_tool("season", files: [("season", short_season)])
+    == CommandResult { stdout: "rank ann: 1\n7 answers compared, 0 differences\n" }
+  expect run_tool("-", "") == CommandResult { stdout: "0 answers compared, 0 differences\n" }
 }
 
-test "input or options that can't be used end the run with 2" with scenarios {
-  with_tool(() => {
-    expect run_command("", input: "rank ann\n\npage 0\nrank bo\n") == CommandResult {
-      exit_code: 2,
-      stdout: "rank ann: unranked\n",
-      stderr: "rank-shadow: line 3: a page is a whole number from 1 to 1,000,000,000\n",
-    }
+test "input or options that can't be used end the run with 2" {
+  expect run_tool("", "rank ann\n\npage 0\nrank bo\n") == CommandResult {
+    exit_code: 2,
+    stdout: "rank ann: unranked\n",
+    stderr: "rank-shadow: line 3: a page is a whole number from 1 to 1,000,000,000\n",
+  }
 
-    expect run_command("x")
-      == CommandResult { exit_code: 2, stderr: "rank-shadow: \"x\": no such file or folder\n" }
-    expect run_command("--best 0 season").exit_code == 2
-  })
+  expect run_tool("x")
+    == CommandResult { exit_code: 2, stderr: "rank-shadow: \"x\": no such file or folder\n" }
+  expect run_tool("--best 0 season", files: [("season", short_season)]).exit_code == 2
 }
 
-test "a season whose lines end in a bare CR isn't skipped as one comment" with scenarios {
-  with_tool(() => {
-    expect run_command("", input: "# Spring\rsubmit a1 ann 90\raudit\r") == CommandResult {
-      exit_code: 2,
-      stderr: "rank-shadow: line 1: a line has to end with LF or CR LF\n",
-    }
-  })
+test "a season whose lines end in a bare CR isn't skipped as one comment" {
+  expect run_tool("", "# Spring\rsubmit a1 ann 90\raudit\r") == CommandResult {
+    exit_code: 2,
+    stderr: "rank-shadow: line 1: a line has to end with LF or CR LF\n",
+  }
 }
 
-test "one difference ends the run with 1, even if the later answers agree" with scenarios {
-  with_tool(() => {
-    Legacy.rank.answer_next(:found(1))
-    expect run_command("", input: "rank ann\nrank ann\n") == CommandResult {
-      exit_code: 1,
-      stdout: "DIFFERENCE at line 1, rank ann\n  tree: unranked\n  Go: 1\nrank ann: unranked\n2 answers compared, 1 difference\n",
-    }
-  })
+test "one difference ends the run with 1, even if the later answers agree" {
+  Legacy.rank.answer_next(:found(1))
+  expect run_tool("", "rank ann\nrank ann\n") == CommandResult {
+    exit_code: 1,
+    stdout: "DIFFERENCE at line 1, rank ann\n  tree: unranked\n  Go: 1\nrank ann: unranked\n2 answers compared, 1 difference\n",
+  }
 }
 
-test "a difference is still printed if a later line ends the run with 2" with scenarios {
-  with_tool(() => {
-    Legacy.rank.answer_next(:found(1))
-    expect run_command("", input: "# These two lines count.\n\nrank ann\nday -1\n")
-      == CommandResult {
-        exit_code: 2,
-        stdout: "DIFFERENCE at line 3, rank ann\n  tree: unranked\n  Go: 1\n",
-        stderr: "rank-shadow: line 4: a day is a whole number from 0 to 9,223,372,036,854,775,807\n",
-      }
-  })
+test "a difference is still printed if a later line ends the run with 2" {
+  Legacy.rank.answer_next(:found(1))
+  expect run_tool("", "# These two lines count.\n\nrank ann\nday -1\n") == CommandResult {
+    exit_code: 2,
+    stdout: "DIFFERENCE at line 3, rank ann\n  tree: unranked\n  Go: 1\n",
+    stderr: "rank-shadow: line 4: a day is a whole number from 0 to 9,223,372,036,854,775,807\n",
+  }
 }
 
-test "each refusal is printed with its change and its reason" with scenarios {
+test "each refusal is printed with its change and its reason" {
   input = opening + "submit a1 di 5\nday 2\ndisqualify d1\ndisqualify a1\ndisqualify a1\n"
   stdout = """
     submit a1 di 5: refused, as that id is already in use
@@ -119,12 +121,10 @@ test "each refusal is printed with its change and its reason" with scenarios {
 
     """
 
-  with_tool(() => {
-    expect run_command("", input: input) == CommandResult { stdout }
-  })
+  expect run_tool("", input) == CommandResult { stdout }
 }
 
-test "by default a total is the best 3 results of 30 days" with scenarios {
+test "by default a total is the best 3 results of 30 days" {
   input = opening + "submit a4 ann 1\nday 29\npage 1\nday 30\npage 1\n"
   stdout = """
     page 1:
@@ -139,12 +139,10 @@ test "by default a total is the best 3 results of 30 days" with scenarios {
 
     """
 
-  with_tool(() => {
-    expect run_command("", input: input) == CommandResult { stdout }
-  })
+  expect run_tool("", input) == CommandResult { stdout }
 }
 
-test "by default a page has 10 players, and there are 2 rivals on each side" with scenarios {
+test "by default a page has 10 players, and there are 2 rivals on each side" {
   submissions = "abcdefghijk".char_list().map(name => "submit {name} {name} 5\n").join("")
   stdout = """
     page 2:
@@ -158,12 +156,10 @@ test "by default a page has 10 players, and there are 2 rivals on each side" wit
 
     """
 
-  with_tool(() => {
-    expect run_command("", input: submissions + "page 2\nrivals f\n") == CommandResult { stdout }
-  })
+  expect run_tool("", submissions + "page 2\nrivals f\n") == CommandResult { stdout }
 }
 
-test "only a strike can be undone, and the result can be struck out again" with scenarios {
+test "only a strike can be undone, and the result can be struck out again" {
   input = opening + """
     reinstate a1
     reinstate zz
@@ -183,13 +179,10 @@ test "only a strike can be undone, and the result can be struck out again" with 
 
     """
 
-  with_tool(() => {
-    expect run_command("", input: input) == CommandResult { stdout }
-  })
+  expect run_tool("", input) == CommandResult { stdout }
 }
 
-test "a ban, an unban or a banned player's submission is refused for the first reason"
-    with scenarios {
+test "a ban, an unban or a banned player's submission is refused for the first reason" {
   input = """
     ban cy
     unban cy
@@ -217,12 +210,10 @@ test "a ban, an unban or a banned player's submission is refused for the first r
 
     """
 
-  with_tool(() => {
-    expect run_command("", input: input) == CommandResult { stdout }
-  })
+  expect run_tool("", input) == CommandResult { stdout }
 }
 
-test "a ban ends by itself, and a lifted one has no bearing on the next" with scenarios {
+test "a ban ends by itself, and a lifted one has no bearing on the next" {
   input = """
     submit c1 cy 50
     day 2
@@ -251,23 +242,18 @@ test "a ban ends by itself, and a lifted one has no bearing on the next" with sc
 
     """
 
-  with_tool(() => {
-    expect run_command("", input: input) == CommandResult { stdout }
-  })
+  expect run_tool("", input) == CommandResult { stdout }
 }
 
-test "a ban of 0 days is a bad line" with scenarios {
-  with_tool(() => {
-    expect run_command("", input: "submit c1 cy 50\nrank cy\nban cy 0\nrank cy\n")
-      == CommandResult {
-        exit_code: 2,
-        stdout: "rank cy: 1\n",
-        stderr: "rank-shadow: line 3: a ban's days are a whole number from 1 to 1,000,000,000\n",
-      }
-  })
+test "a ban of 0 days is a bad line" {
+  expect run_tool("", "submit c1 cy 50\nrank cy\nban cy 0\nrank cy\n") == CommandResult {
+    exit_code: 2,
+    stdout: "rank cy: 1\n",
+    stderr: "rank-shadow: line 3: a ban's days are a whole number from 1 to 1,000,000,000\n",
+  }
 }
 
-test "results are listed by score, day and id, with why each counts or doesn't" with scenarios {
+test "results are listed by score, day and id, with why each counts or doesn't" {
   input = """
     submit a1 ann 100
     day 3
@@ -297,12 +283,10 @@ test "results are listed by score, day and id, with why each counts or doesn't" 
 
     """
 
-  with_tool(() => {
-    expect run_command("--best 1", input: input) == CommandResult { stdout }
-  })
+  expect run_tool("--best 1", input) == CommandResult { stdout }
 }
 
-test "a reinstated result keeps its day, and one that's too old stays expired" with scenarios {
+test "a reinstated result keeps its day, and one that's too old stays expired" {
   input = """
     submit a1 ann 90
     day 2
@@ -335,21 +319,17 @@ test "a reinstated result keeps its day, and one that's too old stays expired" w
 
     """
 
-  with_tool(() => {
-    expect run_command("--best 1 --window 7", input: input) == CommandResult { stdout }
-  })
+  expect run_tool("--best 1 --window 7", input) == CommandResult { stdout }
 }
 
-test "the message for an unknown command names them all" with scenarios {
-  with_tool(() => {
-    expect run_command("", input: "appeal a1\n") == CommandResult {
-      exit_code: 2,
-      stderr: "rank-shadow: line 1: expected submit ID PLAYER SCORE, day DAY, disqualify ID, reinstate ID, ban PLAYER [DAYS], unban PLAYER, rank PLAYER, page NUMBER, rivals PLAYER, results PLAYER or audit\n",
-    }
-  })
+test "the message for an unknown command names them all" {
+  expect run_tool("", "appeal a1\n") == CommandResult {
+    exit_code: 2,
+    stderr: "rank-shadow: line 1: expected submit ID PLAYER SCORE, day DAY, disqualify ID, reinstate ID, ban PLAYER [DAYS], unban PLAYER, rank PLAYER, page NUMBER, rivals PLAYER, results PLAYER or audit\n",
+  }
 }
 
-test "ranks, pages and rivals close up around a banned player" with scenarios {
+test "ranks, pages and rivals close up around a banned player" {
   input = """
     submit a1 ann 90
     submit b1 bo 70
@@ -382,12 +362,10 @@ test "ranks, pages and rivals close up around a banned player" with scenarios {
 
     """
 
-  with_tool(() => {
-    expect run_command("--page-size 2 --rivals 1", input: input) == CommandResult { stdout }
-  })
+  expect run_tool("--page-size 2 --rivals 1", input) == CommandResult { stdout }
 }
 
-test "a banned player's results go on ageing, and can be struck out and reinstated" with scenarios {
+test "a banned player's results go on ageing, and can be struck out and reinstated" {
   input = """
     submit c1 cy 99
     day 3
@@ -427,21 +405,11 @@ test "a banned player's results go on ageing, and can be struck out and reinstat
 
     """
 
-  with_tool(() => {
-    expect run_command("--best 2 --window 5", input: input) == CommandResult { stdout }
-  })
+  expect run_tool("--best 2 --window 5", input) == CommandResult { stdout }
 }
 
-test "with --whole-ties, a page runs on to the end of a tie" with scenarios {
-  input = """
-    submit d1 di 70
-    submit a1 ann 90
-    submit c1 cy 70
-    submit e1 ed 50
-    submit b1 bo 70
-    page 1
-    """
-
+test "with --whole-ties, a page runs on to the end of a tie" {
+  input = tied_opening + "page 1\n"
   stdout = """
     page 1:
         1  ann  90
@@ -452,18 +420,11 @@ test "with --whole-ties, a page runs on to the end of a tie" with scenarios {
 
     """
 
-  with_tool(() => {
-    expect run_command("--page-size 2 --whole-ties", input: input) == CommandResult { stdout }
-  })
+  expect run_tool("--page-size 2 --whole-ties", input) == CommandResult { stdout }
 }
 
-test "without --whole-ties, a page can end in the middle of a tie" with scenarios {
-  input = """
-    submit d1 di 70
-    submit a1 ann 90
-    submit c1 cy 70
-    submit e1 ed 50
-    submit b1 bo 70
+test "without --whole-ties, a page can end in the middle of a tie" {
+  input = tied_opening + """
     page 1
     page 2
     page 3
@@ -482,18 +443,11 @@ test "without --whole-ties, a page can end in the middle of a tie" with scenario
 
     """
 
-  with_tool(() => {
-    expect run_command("--page-size 2", input: input) == CommandResult { stdout }
-  })
+  expect run_tool("--page-size 2", input) == CommandResult { stdout }
 }
 
-test "the page after one that ran on shows nobody again" with scenarios {
-  input = """
-    submit d1 di 70
-    submit a1 ann 90
-    submit c1 cy 70
-    submit e1 ed 50
-    submit b1 bo 70
+test "the page after one that ran on shows nobody again" {
+  input = tied_opening + """
     page 1
     page 2
     page 3
@@ -514,12 +468,10 @@ test "the page after one that ran on shows nobody again" with scenarios {
 
     """
 
-  with_tool(() => {
-    expect run_command("--page-size 2 --whole-ties", input: input) == CommandResult { stdout }
-  })
+  expect run_tool("--page-size 2 --whole-ties", input) == CommandResult { stdout }
 }
 
-test "a tie that ends within a page, or at its end, adds nothing" with scenarios {
+test "a tie that ends within a page, or at its end, adds nothing" {
   input = """
     submit a1 ann 90
     submit b1 bo 70
@@ -552,12 +504,10 @@ test "a tie that ends within a page, or at its end, adds nothing" with scenarios
 
     """
 
-  with_tool(() => {
-    expect run_command("--page-size 3 --whole-ties", input: input) == CommandResult { stdout }
-  })
+  expect run_tool("--page-size 3 --whole-ties", input) == CommandResult { stdout }
 }
 
-test "the rows that a tie adds are padded with the rest" with scenarios {
+test "the rows that a tie adds are padded with the rest" {
   input = """
     submit a1 ann 100
     submit b1 bo 90
@@ -581,12 +531,10 @@ test "the rows that a tie adds are padded with the rest" with scenarios {
 
     """
 
-  with_tool(() => {
-    expect run_command("--page-size 2 --whole-ties", input: input) == CommandResult { stdout }
-  })
+  expect run_tool("--page-size 2 --whole-ties", input) == CommandResult { stdout }
 }
 
-test "only players who are in the standings now can tie" with scenarios {
+test "only players who are in the standings now can tie" {
   input = """
     submit d1 di 70
     day 2
@@ -622,19 +570,12 @@ test "only players who are in the standings now can tie" with scenarios {
 
     """
 
-  with_tool(() => {
-    expect run_command("--best 2 --window 5 --page-size 2 --whole-ties", input: input)
-      == CommandResult { stdout }
-  })
+  expect run_tool("--best 2 --window 5 --page-size 2 --whole-ties", input)
+    == CommandResult { stdout }
 }
 
-test "--whole-ties changes nothing about rank, rivals or results" with scenarios {
-  input = """
-    submit d1 di 70
-    submit a1 ann 90
-    submit c1 cy 70
-    submit e1 ed 50
-    submit b1 bo 70
+test "--whole-ties changes nothing about rank, rivals or results" {
+  input = tied_opening + """
     rank di
     rank ed
     rivals ann
@@ -655,13 +596,10 @@ test "--whole-ties changes nothing about rank, rivals or results" with scenarios
 
     """
 
-  with_tool(() => {
-    expect run_command("--page-size 2 --rivals 1 --whole-ties", input: input)
-      == CommandResult { stdout }
-  })
+  expect run_tool("--page-size 2 --rivals 1 --whole-ties", input) == CommandResult { stdout }
 }
 
-test "a tie at 0 is a tie like any other" with scenarios {
+test "a tie at 0 is a tie like any other" {
   input = """
     page 1
     submit c1 cy 0
@@ -682,21 +620,19 @@ test "a tie at 0 is a tie like any other" with scenarios {
 
     """
 
-  with_tool(() => {
-    expect run_command("--page-size 1 --whole-ties", input: input) == CommandResult { stdout }
-  })
+  expect run_tool("--page-size 1 --whole-ties", input) == CommandResult { stdout }
 }
 
-test "--help describes --whole-ties, which takes no value" with scenarios {
-  with_tool(() => {
-    expect run_command("--help").stdout
-      .contains("--whole-ties   let each page run on to the end of a tie\n")
-    expect run_command("--whole-ties season") == run_command("season")
-    expect run_command("--whole-ties=2 season").exit_code == 2
-  })
+test "--help describes --whole-ties, which takes no value" {
+  expect run_tool("--help").stdout
+    .contains("--whole-ties   let each page run on to the end of a tie\n")
+
+  files: List<(Str, [u8])> = [("season", short_season)]
+  expect run_tool("--whole-ties season", files: files) == run_tool("season", files: files)
+  expect run_tool("--whole-ties=2 season", files: files).exit_code == 2
 }
 
-test "an id that begins with a byte-order mark is listed with it" with scenarios {
+test "an id that begins with a byte-order mark is listed with it" {
   input = """
     submit \u{feff}r1 ann 900
     submit r1 bo 70
@@ -720,12 +656,10 @@ test "an id that begins with a byte-order mark is listed with it" with scenarios
 
     """
 
-  with_tool(() => {
-    expect run_command("", input: input) == CommandResult { stdout }
-  })
+  expect run_tool("", input) == CommandResult { stdout }
 }
 
-test "a direction mark is part of a name, and takes no width" with scenarios {
+test "a direction mark is part of a name, and takes no width" {
   input = """
     submit d1 דן\u{200f} 80
     submit a1 ann 90
@@ -755,12 +689,10 @@ test "a direction mark is part of a name, and takes no width" with scenarios {
 
     """
 
-  with_tool(() => {
-    expect run_command("", input: input) == CommandResult { stdout }
-  })
+  expect run_tool("", input) == CommandResult { stdout }
 }
 
-test "ids that differ only by a direction mark are different ids" with scenarios {
+test "ids that differ only by a direction mark are different ids" {
   input = """
     submit \u{61c}r1 ann 50
     submit r1 ann 40
@@ -778,23 +710,19 @@ test "ids that differ only by a direction mark are different ids" with scenarios
 
     """
 
-  with_tool(() => {
-    expect run_command("", input: input) == CommandResult { stdout }
-  })
+  expect run_tool("", input) == CommandResult { stdout }
 }
 
-test "a direction override still ends the run with 2" with scenarios {
+test "a direction override still ends the run with 2" {
   input = "submit a1 ann\u{200e} 90\nrank ann\u{200e}\nsubmit b1 bo\u{202e} 70\npage 1\n"
-  with_tool(() => {
-    expect run_command("", input: input) == CommandResult {
-      exit_code: 2,
-      stdout: "rank ann\u{200e}: 1\n",
-      stderr: "rank-shadow: line 3: a word has a control character in it\n",
-    }
-  })
+  expect run_tool("", input) == CommandResult {
+    exit_code: 2,
+    stdout: "rank ann\u{200e}: 1\n",
+    stderr: "rank-shadow: line 3: a word has a control character in it\n",
+  }
 }
 
-test "a name that's over 64 columns wide pads nobody else's row" with scenarios {
+test "a name that's over 64 columns wide pads nobody else's row" {
   wide = "y".repeat(65)
   input = """
     submit a1 ann 100
@@ -818,12 +746,10 @@ test "a name that's over 64 columns wide pads nobody else's row" with scenarios 
 
     """
 
-  with_tool(() => {
-    expect run_command("--page-size 2 --whole-ties", input: input) == CommandResult { stdout }
-  })
+  expect run_tool("--page-size 2 --whole-ties", input) == CommandResult { stdout }
 }
 
-test "an id of 64 columns sets its column's width, and one of 65 doesn't" with scenarios {
+test "an id of 64 columns sets its column's width, and one of 65 doesn't" {
   (widest, wide) = ("x".repeat(64), "y".repeat(65))
   input = """
     submit r1 ann 900
@@ -845,9 +771,7 @@ test "an id of 64 columns sets its column's width, and one of 65 doesn't" with s
 
     """
 
-  with_tool(() => {
-    expect run_command("", input: input) == CommandResult { stdout }
-  })
+  expect run_tool("", input) == CommandResult { stdout }
 }
 
 const changed_warning = "rank-shadow: warning: the file changed during the run, so these answers may not be for the file as it is now\n"
@@ -857,7 +781,7 @@ fn long_season(player: Str) -> Text {
   "submit r1 {player} 5\n" + "# filler\n".repeat(2000) + "rank {player}\n"
 }
 
-test "whenever its file changes, a run warns or does as it would on the new file" with scenarios {
+test "whenever its file changes, a run warns or does as it would on the new file" {
   changed: Text? = each(long_season("p1") + "rank p2\n", long_season("k1"), "rank p1\n", "", none)
   operation = each(1..=12)
   scenarios.run(main, autostart: false, files: [("season", long_season("p1"))], () => {
@@ -881,7 +805,7 @@ test "whenever its file changes, a run warns or does as it would on the new file
   })
 }
 
-test "a warning leaves a difference's 1, and a bad line ends the run without one" with scenarios {
+test "a warning leaves a difference's 1, and a bad line ends the run without one" {
   (last_line, exit_code, stderr) = each(
     ("", 1, changed_warning),
     ("page 0", 2, "rank-shadow: line 2003: a page is a whole number from 1 to 1,000,000,000\n"),
@@ -902,11 +826,8 @@ test "a warning leaves a difference's 1, and a bad line ends the run without one
   })
 }
 
-test "a name that only looks like a banned player's is another player's" with scenarios {
+test "a name that only looks like a banned player's is another player's" {
   season = "submit a1 ann 900\nban ann\nsubmit a2 ann\u{200b} 950\nrank ann\nrank ann\u{200b}"
   stdout = "rank ann: banned\nrank ann\u{200b}: 1\n5 answers compared, 0 differences\n"
-  with_tool(() => {
-    write_file("season.txt", season)
-    expect run_command("season.txt") == CommandResult { stdout }
-  })
+  expect run_tool("season.txt", files: [("season.txt", season)]) == CommandResult { stdout }
 }
