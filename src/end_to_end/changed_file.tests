@@ -2,7 +2,7 @@
 import sim
 import server/scenarios { remove_file, run_command, write_file }
 import ../legacy { Legacy }
-import ../main { on_machine }
+import ../main { on_machine, run_tool }
 
 with scenarios
 
@@ -13,9 +13,17 @@ fn long_season(player: Str) -> Text {
   "submit r1 {player} 5\n" + "# filler\n".repeat(2000) + "rank {player}\n"
 }
 
+// How many file operations a run makes on this season, if nothing disturbs it.
+fn operations_on(season: Str) -> Int {
+  before = sim.file_operations()
+  _ = run_tool("season", files: [("season", season)])
+  sim.file_operations() - before
+}
+
 test "whenever its file changes, a run warns or does as it would on the new file" {
   changed: Text? = each(long_season("p1") + "rank p2\n", long_season("k1"), "rank p1\n", "", none)
-  operation = each(1..=12)
+  last = operations_on(long_season("p1"))
+  operation = each(1..=last + 1)
   on_machine([("season", long_season("p1"))], () => {
     (ran, change) = sim.pause_at_file_operation(
       operation,
@@ -24,7 +32,7 @@ test "whenever its file changes, a run warns or does as it would on the new file
       _ => if changed is some(text) { write_file("season", text) } else { remove_file("season") },
     )
 
-    if operation == 12 { expect change is none }  // So no operation was left out.
+    expect (change is none) == (operation > last)  // So no operation was left out.
     if change is none { expect ran.exit_code == 0 and ran.stderr == "" }
 
     if ran.exit_code == 2 and ran != run_command("season") {
@@ -44,10 +52,13 @@ test "a warning leaves a difference's 1, and a bad line ends the run without one
   )
 
   season = long_season("p1") + last_line
+
+  // The first operation is the look at the file that the last is compared with.
+  operation = each(2..=operations_on(season))
   on_machine([("season", season)], () => {
     Legacy.rank.answer_next(:unranked)
     (ran, _) = sim.pause_at_file_operation(
-      5,  // one of its reads
+      operation,
       1m,
       () => run_command("season"),
       _ => write_file("season", season + "\n"),
