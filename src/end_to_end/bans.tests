@@ -159,3 +159,71 @@ test "a name that only looks like a banned player's is another player's" {
   stdout = "rank ann: banned\nrank ann\u{200b}: 1\n5 answers compared, 0 differences\n"
   expect run_tool("season.txt", files: [("season.txt", season)]) == CommandResult { stdout }
 }
+
+test "on a day that both expires results and ends bans, each total is right" {
+  input = """
+    submit a1 ann 90
+    submit b1 bo 80
+    submit c1 cy 70
+    day 2
+    submit a2 ann 20
+    submit c2 cy 60
+    submit d1 di 20
+    ban ann 3
+    ban bo 3
+    ban cy 4
+    day 5
+    page 1
+    rank bo
+    rank cy
+    results bo
+    ban bo
+    unban bo
+    rank bo
+    day 6
+    rank cy
+    """
+
+  stdout = """
+    page 1:
+        1  ann  20
+        1  di   20
+    rank bo: unranked
+    rank cy: banned
+    results bo:
+        b1  80  day 0  expired
+    rank bo: unranked
+    rank cy: 1
+    20 answers compared, 0 differences
+
+    """
+
+  expect run_tool("--best 2 --window 5", input) == CommandResult { stdout }
+}
+
+test "a ban can end on the last possible day, or outlast it" {
+  input = """
+    day 9223372036854775806
+    submit a1 ann 1000000000
+    submit a2 ann 1000000000
+    submit b1 bo 5
+    ban ann 1
+    ban bo 1000000000
+    day 9223372036854775807
+    page 1
+    page 1000000000
+    results bo
+    """
+
+  stdout = """
+    page 1:
+        1  ann  2000000000
+    page 1000000000: nobody
+    results bo:
+        b1  5  day 9223372036854775806  withheld
+    10 answers compared, 0 differences
+
+    """
+
+  expect run_tool("", input) == CommandResult { stdout }
+}

@@ -41,6 +41,38 @@ test "by default a page has 10 players, and there are 2 rivals on each side" {
   expect run_tool("", submissions + "page 2\nrivals f\n") == CommandResult { stdout }
 }
 
+test "the default page and rivals are the same without a tie, and ranks are padded" {
+  input = """
+    submit a1 a 110
+    submit b1 b 100
+    submit c1 c 90
+    submit d1 d 80
+    submit e1 e 70
+    submit f1 f 60
+    submit g1 g 50
+    submit h1 h 40
+    submit i1 i 30
+    submit j1 j 20
+    submit k1 k 10
+    page 2
+    rivals i
+    """
+
+  stdout = """
+    page 2:
+        11  k  10
+    rivals i:
+         7  g  50
+         8  h  40
+        10  j  20
+        11  k  10
+    13 answers compared, 0 differences
+
+    """
+
+  expect run_tool("", input) == CommandResult { stdout }
+}
+
 test "--help describes --whole-ties, which takes no value" {
   expect run_tool("--help").stdout
     .contains("--whole-ties   let each page run on to the end of a tie\n")
@@ -68,10 +100,47 @@ test "the season can be in a file, or be empty" {
   expect run_tool("-", "") == CommandResult { stdout: "0 answers compared, 0 differences\n" }
 }
 
+test "a file that's missing ends the run with 2, and standard input isn't played instead" {
+  expect run_tool("missing.txt", "rank ann\n") == CommandResult {
+    exit_code: 2,
+    stderr: "rank-shadow: \"missing.txt\": no such file or folder\n",
+  }
+}
+
+test "a season can have CR LF, tabs, spare spaces and comments" {
+  input = "# Spring\r\n\r\nsubmit a1 ann 5\r\n\tsubmit  l1\t李明 7 \r\nsubmit e1 e\u{301}d 6\r\n"
+    + "  # the table\r\npage 1\r\n"
+  stdout = """
+    page 1:
+        1  李明  7
+        2  e\u{301}d    6
+        3  ann   5
+    4 answers compared, 0 differences
+
+    """
+
+  expect run_tool("-", input) == CommandResult { stdout }
+}
+
+test "a score that's too high ends the run with 2, after the answers before it" {
+  input = "# Spring\n\nsubmit a1 ann 5\nrank ann\nsubmit a2 ann 1000000001\nrank ann\n"
+  expect run_tool("", input) == CommandResult {
+    exit_code: 2,
+    stdout: "rank ann: 1\n",
+    stderr: "rank-shadow: line 5: a score is a whole number from 0 to 1,000,000,000\n",
+  }
+}
+
 test "a season whose lines end in a bare CR isn't skipped as one comment" {
   expect run_tool("", "# Spring\rsubmit a1 ann 90\raudit\r") == CommandResult {
     exit_code: 2,
     stderr: "rank-shadow: line 1: a line has to end with LF or CR LF\n",
+  }
+
+  expect run_tool("", "rank ann\n# Spring\rsubmit a1 ann 90\raudit\r") == CommandResult {
+    exit_code: 2,
+    stdout: "rank ann: unranked\n",
+    stderr: "rank-shadow: line 2: a line has to end with LF or CR LF\n",
   }
 }
 

@@ -95,3 +95,43 @@ test "a reinstated result keeps its day, and one that's too old stays expired" {
 
   expect run_tool("--best 1 --window 7", input) == CommandResult { stdout }
 }
+
+test "a player whose only result is struck out is unranked, and nobody's rival" {
+  input = """
+    submit a1 ann 90
+    day 3
+    day 3
+    day 2
+    submit a2 ann 30
+    submit a3 ann 70
+    submit a4 ann 1
+    submit b1 bo 150
+    disqualify zz
+    day 29
+    page 1
+    day 30
+    page 1
+    disqualify b1
+    disqualify b1
+    rivals ann
+    rivals bo
+    """
+
+  stdout = """
+    day 2: refused, as that day has passed
+    disqualify zz: refused, as there's no such result
+    page 1:
+        1  ann  190
+        2  bo   150
+    page 1:
+        1  bo   150
+        2  ann  101
+    disqualify b1: refused, as that result is already struck out
+    rivals ann: nobody
+    rivals bo: unranked
+    17 answers compared, 0 differences
+
+    """
+
+  expect run_tool("", input) == CommandResult { stdout }
+}
