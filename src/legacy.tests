@@ -1,8 +1,6 @@
 // These tests call the real Go code, in its sandbox.
-import ./standings { Entry }
+import ./standings { row }
 import ./store { Submission }
-
-fn row(rank: Int, player: Str, total: Int) -> Row { Row { rank, entry: Entry { player, total } } }
 
 // Ann's best two are 90 and 70, with 30 in reserve. Bo and Cy tie.
 fn opening() -> Board {

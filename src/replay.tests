@@ -3,19 +3,18 @@ import system { FakeStdout }
 import ./legacy { Legacy }
 import ./listing { Listed }
 import ./season { Refusal }
-import ./standings { Entry, Row }
+import ./standings { row }
 import ./store { Submission }
 
 with Stdout, Console = FakeStdout.new()
 
-fn row(rank: Int, player: Str, total: Int) -> Row { Row { rank, entry: Entry { player, total } } }
+fn new_replay(paging: Paging, rivals_each_side: Count = 1) -> Replay {
+  Replay.new(Rules { best: 2, window: 7 }, View { paging, rivals_each_side })
+}
 
 // Bo and Cy tie behind Ann.
 fn opening(whole_ties: Bool = false) -> Replay {
-  var playing = Replay.new(
-    Rules { best: 2, window: 7 },
-    View { paging: Paging { size: 2, whole_ties }, rivals_each_side: 1 },
-  )
+  var playing = new_replay(Paging { size: 2, whole_ties })
   scores: List<(Text, Int)> = [("ann", 90), ("bo", 50), ("cy", 50)]
   for at, (player, score) in scores {
     playing.run(at + 1, :change(:submit(Submission { id: "r{at}", player, score })))
@@ -133,30 +132,14 @@ test "an audit compares the results of players who aren't ranked" {
     """
 }
 
-test "an audit reads one page past the end, however full the last one is" {
-  (players, size) = (each(0..=7), each(1..=4))
-  var playing =
-    Replay.new(Rules { best: 2, window: 7 }, View { paging: Paging { size }, rivals_each_side: 5 })
-  names = List.filled_by(players, at => "p{at}")
-  for name in names {
-    playing.run(1, :change(:submit(Submission { id: name, player: name, score: 0 })))
-  }
-
-  playing.run(2, :audit)
-  pages = Legacy.page.calls.map(call => call.result else [])
-  expect pages.flat_map(rows => rows.map(shown => shown.entry.player)) == names
-  expect pages.find_where(rows => rows.is_empty()) == pages.size - 1
-  expect Legacy.rank.calls.map(call => call.args.player) == names
-  expect Legacy.rivals.calls.map(call => call.args.player) == names
-}
-
-test "an audit reads one page past the end, however far the pages run on" {
-  (players, size, tied) = (each(0..=7), each(1..=3), each(1, 2, 3, 7))
-  paging = Paging { size, whole_ties: true }
-  var playing = Replay.new(Rules { best: 2, window: 7 }, View { paging, rivals_each_side: 1 })
+test "an audit reads one page past the end, however full the last is or far the pages run on" {
+  (players, tied) = (each(0..=7), each(1, 2, 3, 7))
+  paging = Paging { size: each(1..=4), whole_ties: each(false, true) }
+  var playing = new_replay(paging, rivals_each_side: each(1, 5))
   names = List.filled_by(players, at => "p{at}")
   for at, name in names {
-    playing.run(1, :change(:submit(Submission { id: name, player: name, score: 9 - at / tied })))
+    score = 6 / tied - at / tied  // They tie in groups of `tied`, and the seventh has 0.
+    playing.run(1, :change(:submit(Submission { id: name, player: name, score })))
   }
 
   playing.run(2, :audit)
@@ -164,6 +147,8 @@ test "an audit reads one page past the end, however far the pages run on" {
   expect pages.flat_map(rows => rows.map(shown => shown.entry.player)) == names
   expect pages.find_where(rows => rows.is_empty()) == pages.size - 1
   expect Legacy.page.calls.all(call => call.args.paging == paging) and playing.differences == 0
+  expect Legacy.rank.calls.map(call => call.args.player) == names
+  expect Legacy.rivals.calls.map(call => call.args.player) == names
 }
 
 test "an audit reports a page that Go ends in the middle of a tie" {
@@ -185,10 +170,7 @@ test "an audit reports a page that Go ends in the middle of a tie" {
 }
 
 test "an audit finds a player that only Go has" {
-  var playing = Replay.new(
-    Rules { best: 2, window: 7 },
-    View { paging: Paging { size: 2 }, rivals_each_side: 1 },
-  )
+  var playing = new_replay(Paging { size: 2 })
   Legacy.page.answer_next([row(1, "di", 5)])
   playing.run(1, :audit)
   expect Stdout.out == """

@@ -1,6 +1,4 @@
-import ./standings { Entry }
-
-fn row(rank: Int, player: Str, total: Int) -> Row { Row { rank, entry: Entry { player, total } } }
+import ./standings { row }
 
 fn counted(id: Str, score: Int) -> Listed { Listed { id, score, day: 0, status: :counted } }
 

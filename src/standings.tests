@@ -1,3 +1,7 @@
+pub fn row(rank: Int, player: Str, total: Int) -> Row {
+  Row { rank, entry: Entry { player, total } }
+}
+
 fn standings_of(totals: [(Str, Int)]) -> Standings {
   var standings = Standings.new()
   for (player, total) in totals { standings.set(player, total) }
