@@ -25,6 +25,12 @@ test "Go answers each kind of question" {
   expect board.page(1_000_000_000, Paging { size: 1_000_000_000 }).is_empty()
   expect board.rivals("bo", 1) == :found([row(1, "ann", 160), row(2, "cy", 130)])
   expect board.rivals("di", 1) is :unranked
+  expect board.results("ann") == [
+    Listed { id: "a1", score: 90, day: 0, status: :counted },
+    Listed { id: "a3", score: 70, day: 3, status: :counted },
+    Listed { id: "a2", score: 30, day: 3, status: :spare },
+  ]
+  expect board.results("di").is_empty()
 }
 
 test "Go replaces a result that's struck out, and drops one that has expired" {
@@ -42,4 +48,10 @@ test "each of Go's errors arrives as its refusal" {
   expect board.apply(:disqualify("d1")) == :no_such_result
   expect board.apply(:disqualify("a1")) is none
   expect board.apply(:disqualify("a1")) == :already_struck_out
+  expect board.apply(:reinstate("a2")) == :not_struck_out
+  expect board.apply(:ban("di", none)) == :no_such_player
+  expect board.apply(:unban("bo")) == :not_banned
+  expect board.apply(:ban("bo", none)) is none
+  expect board.apply(:ban("bo", 3)) == :already_banned
+  expect board.apply(:submit(Submission { id: "b2", player: "bo", score: 5 })) == :player_banned
 }

@@ -1,6 +1,7 @@
 // These tests, and those on each subject in end_to_end/, run the real main on a simulated machine,
 // with the real Go code.
 import server/scenarios { CommandResult, run_command }
+import ./season { Refusal }
 
 with scenarios
 
@@ -60,15 +61,34 @@ test "questions are answered as the season goes on" {
 }
 
 test "each refusal is printed with its change and its reason" {
-  input = opening + "submit a1 di 5\nday 2\ndisqualify d1\ndisqualify a1\ndisqualify a1\n"
+  input = opening + """
+    submit a1 di 5
+    day 2
+    disqualify d1
+    disqualify a1
+    disqualify a1
+    reinstate a2
+    ban di
+    unban bo
+    ban bo
+    ban bo 3
+    submit b2 bo 5
+    """
+
   stdout = """
     submit a1 di 5: refused, as that id is already in use
     day 2: refused, as that day has passed
     disqualify d1: refused, as there's no such result
     disqualify a1: refused, as that result is already struck out
-    11 answers compared, 0 differences
+    reinstate a2: refused, as that result isn't struck out
+    ban di: refused, as there's no such player
+    unban bo: refused, as that player isn't banned
+    ban bo 3: refused, as that player is already banned
+    submit b2 bo 5: refused, as that player is banned
+    17 answers compared, 0 differences
 
     """
 
   expect run_tool("", input) == CommandResult { stdout }
+  expect Refusal.all.all(refusal => stdout.contains(refusal.reason))  // So none is left out.
 }

@@ -54,6 +54,12 @@ test "each refusal has its reason" {
   expect season.apply(:disqualify("a1")) is none
   expect season.apply(:disqualify("a1")) == :already_struck_out
   expect season.apply(submission_of("a1", "ann", 90)) == :id_in_use
+  expect season.apply(:reinstate("a2")) == :not_struck_out
+  expect season.apply(:ban("cy", none)) == :no_such_player
+  expect season.apply(:unban("bo")) == :not_banned
+  expect season.apply(:ban("bo", none)) is none
+  expect season.apply(:ban("bo", 3)) == :already_banned
+  expect season.apply(submission_of("b3", "bo", 5)) == :player_banned
 }
 
 test "a reinstated result counts again, and expires when it always would have" {

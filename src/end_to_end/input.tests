@@ -41,7 +41,7 @@ test "by default a page has 10 players, and there are 2 rivals on each side" {
   expect run_tool("", submissions + "page 2\nrivals f\n") == CommandResult { stdout }
 }
 
-test "the default page and rivals are the same without a tie, and ranks are padded" {
+test "by default the eleventh player is on page 2, and ranks are padded to the widest" {
   input = """
     submit a1 a 110
     submit b1 b 100
