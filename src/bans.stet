@@ -1,5 +1,5 @@
 // The bans that are in force. Their endings are queued, so a new day needn't look at every ban.
-import ./standings { Count }
+import ./counts { Count }
 import ./store { Day }
 
 // With no days, a ban lasts until it's lifted.

@@ -1,7 +1,7 @@
 // Reads the lines of a season's file.
+import ./counts { Count }
 import ./scores { Score }
 import ./season { Change }
-import ./standings { Count }
 import ./store { Day, Submission }
 
 pub type Command =

@@ -1,7 +1,8 @@
 // The older Go leaderboard, which is in the folder leaderboard/. legacy.go answers this port.
+import ./counts { Count }
 import ./listing { Listed }
 import ./season { Change, Lookup, Refusal, Rules }
-import ./standings { Count, Paging, Row }
+import ./standings { Paging, Row }
 
 pub foreign type Board
 

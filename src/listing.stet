@@ -1,6 +1,6 @@
 // Lists one player's results, and says of each whether it counts toward their total.
+import ./counts { Count }
 import ./scores { Score }
-import ./standings { Count }
 import ./store { Result }
 
 pub table Status | label: Str {

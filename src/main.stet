@@ -5,12 +5,13 @@
 import cli
 import io
 import ./commands
+import ./counts { Count }
 import ./legacy { Board }
 import ./replay { Replay, View }
 import ./report
 import ./season { Rules, Season }
 import ./shadow { Shadow }
-import ./standings { Count, Paging }
+import ./standings { Paging }
 
 // Ranks a season's players with a counted tree, and reports where the Go leaderboard differs.
 data Options {

@@ -1,10 +1,11 @@
 // Runs a season's commands on both leaderboards, and prints the answers and any differences.
 import system { Stdout }
 import ./commands { Command }
+import ./counts { Count }
 import ./report
 import ./season { Change, Rules, Season }
 import ./shadow { Answers, Question, Shadow }
-import ./standings { Count, Paging, Standings, page_of }
+import ./standings { Paging, Standings, page_of }
 
 pub data View { paging: Paging, rivals_each_side: Count }
 

@@ -1,7 +1,7 @@
 // One player's eligible scores. All of them are kept, and not just the best few, so that the next
 // best is at hand when one is removed.
 import ./counted_tree { Tree }
-import ./standings { Count }
+import ./counts { Count }
 
 // With this limit, the sum of any Count of scores fits in 64 bits, here and in Go.
 pub type Score = Int where 0 <= it <= 1_000_000_000

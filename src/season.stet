@@ -1,8 +1,9 @@
 // A season so far. Each change goes to the store or the bans, and then moves the players that it
 // touched.
 import ./bans { Ban, Bans }
+import ./counts { Count }
 import ./listing { Listed }
-import ./standings { Count, Row, Standings }
+import ./standings { Row, Standings }
 import ./store { Day, Result, Store, Submission }
 
 // A total is the sum of a player's `best` results from the last `window` days, today included.

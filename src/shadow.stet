@@ -1,8 +1,9 @@
 // Gives every change and question to both leaderboards, and returns what each one said.
+import ./counts { Count }
 import ./legacy { Board }
 import ./listing { Listed }
 import ./season { Change, Lookup, Refusal, Rules, Season }
-import ./standings { Count, Paging, Row, neighbors_of, page_of }
+import ./standings { Paging, Row, neighbors_of, page_of }
 
 pub type Question =
   | rank(player: Text)

@@ -1,8 +1,6 @@
 // The players in order of their totals, kept in a counted tree so that no question needs a sort.
 import ./counted_tree { Tree }
-
-// A page's number or size, or a number of rivals. The product of two still fits in 64 bits.
-pub type Count = Int where 1 <= it <= 1_000_000_000
+import ./counts { Count }
 
 // Each page has the next `size` players. With `whole_ties`, it then runs on to the end of a tie.
 pub data Paging { size: Count, whole_ties: Bool = false }

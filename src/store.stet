@@ -1,6 +1,6 @@
 // The result store: every result of the season, and for each player the scores that are eligible.
+import ./counts { Count }
 import ./scores { Score, Scores }
-import ./standings { Count }
 
 pub type Day = Int where it >= 0
 
