@@ -15,9 +15,9 @@ pub data Listed { id: Text, score: Int, day: Int, status: Status }
 
 pub fn of(take own: List<Result>, is_banned: Bool, best: Count) -> List<Listed> {
   claim lists(result, old own, is_banned, best)
-  claim counted_scores(result).is_empty() == (is_banned or scores_left(old own).is_empty())
+  claim counted_scores(result).is_empty() == (is_banned or eligible_scores(old own).is_empty())
   claim is_banned
-    or counted_scores(result).sum() == scores.sum_of_last(scores_left(old own).sorted(), best)
+    or counted_scores(result).sum() == scores.sum_of_last(eligible_scores(old own).sorted(), best)
 
   own.sort_with(is_listed_before)
   proof best_come_first(own, old own, best)
@@ -63,27 +63,28 @@ spec fn may_precede(a: Listed, b: Listed) -> Bool {
 
 spec fn counts_the_first(listed: [Listed], best: Count) -> Bool {
   every at, each in listed {
-    if each.is_left() {
-      (each.status is :counted) == (listed[..at].count(above => above.is_left()) < best)
+    if each.may_count() {
+      (each.status is :counted) == (listed[..at].count(above => above.may_count()) < best)
     }
   }
 }
 
-spec fn Listed.is_left(self) -> Bool { @status is :counted | :spare }
+// The result is eligible, and its player isn't banned.
+spec fn Listed.may_count(self) -> Bool { @status is :counted | :spare }
 
 pub spec fn counted_scores(listed: [Listed]) -> [Int] {
   listed.filter(each => each.status is :counted).map(each => each.score)
 }
 
-pub spec fn scores_left(own: [Result]) -> [Score] {
+pub spec fn eligible_scores(own: [Result]) -> [Score] {
   claim result.size <= own.size
 
-  own
-    .filter(each => not each.is_struck_out and not each.is_expired)
-    .map(each => each.submission.score)
+  own.filter(each => each.is_eligible()).map(each => each.submission.score)
 }
 
-spec fn first(left: [Score], count: Int) -> [Score] { left[..min(max(count, 0), left.size)] }
+spec fn first(eligible: [Score], count: Int) -> [Score] {
+  eligible[..min(max(count, 0), eligible.size)]
+}
 
 fn is_listed_before(a: Result, b: Result) -> Bool {
   if a.submission.score != b.submission.score { return a.submission.score > b.submission.score }
@@ -94,15 +95,15 @@ fn is_listed_before(a: Result, b: Result) -> Bool {
 fn marked(ordered: [Result], is_banned: Bool, best: Count) -> List<Listed> {
   claim result.map(each => uncounted(each)) == ordered.map(each => line_for(each, is_banned))
   claim counts_the_first(result, best)
-  claim counted_scores(result) == first(scores_left(ordered), if is_banned { 0 } else { best })
+  claim counted_scores(result) == first(eligible_scores(ordered), if is_banned { 0 } else { best })
 
   var listed = List<Listed>(), counted = 0
   for at, each in ordered {
     invariant listed.size == at
-    invariant counted == min(listed.count(above => above.is_left()), best)
+    invariant counted == min(listed.count(above => above.may_count()), best)
     invariant counted == counted_scores(listed).size
     invariant counted_scores(listed)
-      == first(scores_left(ordered[..at]), if is_banned { 0 } else { best })
+      == first(eligible_scores(ordered[..at]), if is_banned { 0 } else { best })
 
     status = status_of(each.is_struck_out, each.is_expired, is_banned, counted < best)
     if status is :counted { counted += 1 }
@@ -128,23 +129,23 @@ table status_of(is_struck_out: Bool, is_expired: Bool, is_banned: Bool, has_room
 // The list has the best scores first, and the rule for a total has them last.
 proof fn best_come_first(ordered: [Result], own: [Result], best: Count) {
   require is_permutation(ordered, own), ordered.sorted(is_listed_before)
-  claim scores_left(ordered).size == scores_left(own).size
-  claim first(scores_left(ordered), best).sum()
-    == scores.sum_of_last(scores_left(own).sorted(), best)
+  claim eligible_scores(ordered).size == eligible_scores(own).size
+  claim first(eligible_scores(ordered), best).sum()
+    == scores.sum_of_last(eligible_scores(own).sorted(), best)
 
-  falling = scores_left(ordered)
-  permutation_filter(ordered, own, each => not each.is_struck_out and not each.is_expired)
+  falling = eligible_scores(ordered)
+  permutation_filter(ordered, own, each => each.is_eligible())
   permutation_map(
-    ordered.filter(each => not each.is_struck_out and not each.is_expired),
-    own.filter(each => not each.is_struck_out and not each.is_expired),
+    ordered.filter(each => each.is_eligible()),
+    own.filter(each => each.is_eligible()),
     each => each.submission.score,
   )
-  prove is_permutation(falling, scores_left(own))
+  prove is_permutation(falling, eligible_scores(own))
   prove every j in 0..falling.size {
     every i in 0..j { falling[i] >= falling[j] }
   }
 
-  prove is_permutation(falling.reversed(), scores_left(own))
-  prove falling.reversed() == scores_left(own).sorted()
+  prove is_permutation(falling.reversed(), eligible_scores(own))
+  prove falling.reversed() == eligible_scores(own).sorted()
   prove first(falling, best).reversed() == falling.reversed()[max(falling.size - best, 0)..]
 }

@@ -58,13 +58,13 @@ pub fn summary(compared: Int, differences: Int) -> Text {
 
 fn table_of_rows(rows: [Row]) -> Text {
   cells: List<List<Text>> =
-    rows.map(row => ["{row.rank}", without_controls(row.entry.player), "{row.entry.total}"])
+    rows.map(row => ["{row.rank}", with_controls_replaced(row.entry.player), "{row.entry.total}"])
   indented_table(cells, [:right, :left, :right])
 }
 
 fn table_of_results(listed: [Listed]) -> Text {
   cells: List<List<Text>> = listed.map(each => [
-    without_controls(each.id),
+    with_controls_replaced(each.id),
     "{each.score}",
     "day {each.day}",
     each.status.label,
@@ -73,7 +73,7 @@ fn table_of_results(listed: [Listed]) -> Text {
 }
 
 // Nothing that can be submitted is changed, but a wrong answer from Go could hold anything.
-fn without_controls(word: Str) -> Text {
+fn with_controls_replaced(word: Str) -> Text {
   var shown = ""
   for char in word.chars {
     shown.push_char(if commands.is_control(char) { '\u{fffd}' } else { char })

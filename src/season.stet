@@ -114,7 +114,7 @@ pub fn Season.results(self, player: Str) -> List<Listed> {
   claim @lists(result, player)
   claim @adds_up(result, player)
 
-  proof own_scores_left_are_eligible(@store.results, player)
+  proof listing_and_store_agree_on_eligible_scores(@store.results, player)
   listing.of(@store.results_of(player), @bans.has(player), @rules.best)
 }
 
@@ -314,7 +314,7 @@ pub proof fn the_past_leaves_no_trace(a: Season, b: Season, player: Text) {
   claim a.standings.totals.get(player) == b.standings.totals.get(player)
 }
 
-proof fn own_scores_left_are_eligible(results: [Result], player: Text) {
-  claim listing.scores_left(results.filter(each => each.submission.player == player))
+proof fn listing_and_store_agree_on_eligible_scores(results: [Result], player: Text) {
+  claim listing.eligible_scores(results.filter(each => each.submission.player == player))
     == store.eligible_scores(results, player)
 }

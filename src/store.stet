@@ -15,27 +15,29 @@ pub data Result {
 
 pub type Store {
   pub readonly results: List<Result>,  // in the order that they were submitted
-  positions: Map<Text, Size>,          // by id
-  by_player: Map<Text, Scores>,
-  submitted: Map<Text, List<Size>>,  // the positions of all of a player's results
+  position_by_id: Map<Text, Size>,
+  scores_by_player: Map<Text, Scores>,         // just those of the results that are eligible
+  positions_by_player: Map<Text, List<Size>>,  // those of all their results
 }
-  claim every id, at in @positions { at < @results.size and @results[at].submission.id == id }
-  claim every at, each in @results { @positions.get(each.submission.id) == at }
+  claim every id, at in @position_by_id { at < @results.size and @results[at].submission.id == id }
+  claim every at, each in @results { @position_by_id.get(each.submission.id) == at }
   claim every player: Text {
-    @submitted.has(player) == @results.any(each => each.submission.player == player)
+    @positions_by_player.has(player) == @results.any(each => each.submission.player == player)
   }
   claim every player: Text {
-    (@submitted.get(player) else []) == positions_of(owners(@results), player)
+    (@positions_by_player.get(player) else []) == positions_of(owners(@results), player)
   }
   claim every player: Text {
     every score: Score {
-      scores_in(@by_player, player).count_of(score)
+      scores_in(@scores_by_player, player).count_of(score)
         == @results.count(each => each.gives(player, score))
     }
   }
 
+pub spec fn Result.is_eligible(self) -> Bool { not @is_expired and not @is_struck_out }
+
 pub spec fn Result.is_eligible_for(self, player: Text) -> Bool {
-  @submission.player == player and not @is_expired and not @is_struck_out
+  @submission.player == player and @is_eligible()
 }
 
 spec fn Result.gives(self, player: Text, score: Score) -> Bool {
@@ -52,10 +54,10 @@ spec fn positions_of(players: [Text], player: Text) -> [Int] {
   if last == player { earlier + [players.size - 1] } else { earlier }
 }
 
-spec fn scores_in(by_player: Map<Text, Scores>, player: Text) -> [Score] {
+spec fn scores_in(scores_by_player: Map<Text, Scores>, player: Text) -> [Score] {
   claim scores.is_rising(result)
 
-  if by_player.get(player) is some(eligible) { eligible.list() } else { [] }
+  if scores_by_player.get(player) is some(eligible) { eligible.list() } else { [] }
 }
 
 pub spec fn eligible_scores(results: [Result], player: Text) -> [Score] {
@@ -76,7 +78,7 @@ pub spec fn Store.is_total(self, player: Text, best: Count, total: Int?) -> Bool
 pub fn Store.new() -> Store {
   claim result.results.is_empty()
 
-  Store { results: [], positions: Map(), by_player: Map(), submitted: Map() }
+  Store { results: [], position_by_id: Map(), scores_by_player: Map(), positions_by_player: Map() }
 }
 
 // Returns the position of the result that has this id.
@@ -86,13 +88,13 @@ pub fn Store.find(self, id: Str) -> Size? {
     at < @results.size and every i, each in @results { (each.submission.id == id) == (i == at) }
   }
 
-  @positions.get(id)
+  @position_by_id.get(id)
 }
 
 pub fn Store.knows(self, player: Str) -> Bool {
   claim result == @results.any(each => each.submission.player == player)
 
-  @submitted.has(player)
+  @positions_by_player.has(player)
 }
 
 pub fn Store.players(self) -> List<Text> {
@@ -100,14 +102,14 @@ pub fn Store.players(self) -> List<Text> {
     result.has(player) == @results.any(each => each.submission.player == player)
   }
 
-  @submitted.keys()
+  @positions_by_player.keys()
 }
 
 pub fn Store.results_of(self, player: Str) -> List<Result> {
   claim result == @results.filter(each => each.submission.player == player)
 
   proof positions_find_own_results(@results, player)
-  positions = @submitted.get(player) else return []
+  positions = @positions_by_player.get(player) else return []
   positions.map(at => @results[at])
 }
 
@@ -115,7 +117,7 @@ pub fn Store.total(self, player: Str, best: Count) -> Int? {
   claim @is_total(player, best, result)
 
   proof kept_scores_are_the_eligible_ones(self, player)
-  eligible = try @by_player.get(player)
+  eligible = try @scores_by_player.get(player)
   if eligible.is_empty() { none } else { eligible.total(best) }
 }
 
@@ -123,11 +125,11 @@ pub fn Store.add(edit self, submission: Submission, day: Day) {
   proved require not @results.any(each => each.submission.id == submission.id)
   claim @results == old @results + [Result { submission, day }]
 
-  @positions[submission.id] = @results.size
-  @submitted.get_or_insert(submission.player, []).push(@results.size)
+  @position_by_id[submission.id] = @results.size
+  @positions_by_player.get_or_insert(submission.player, []).push(@results.size)
   @results.push(Result { submission, day })
   prove owners(@results)[..@results.size - 1] == owners(old @results)
-  @by_player.get_or_insert(submission.player, Scores.new()).add(submission.score)
+  @scores_by_player.get_or_insert(submission.player, Scores.new()).add(submission.score)
 }
 
 pub fn Store.expire(edit self, at: Size) {
@@ -135,7 +137,7 @@ pub fn Store.expire(edit self, at: Size) {
   claim @results
     == (old @results).with_item_at(at, Result { ..(old @results)[at], is_expired: true })
 
-  withdraw(edit @by_player, @results[at])
+  withdraw(edit @scores_by_player, @results[at])
   @results[at].is_expired = true
 }
 
@@ -144,7 +146,7 @@ pub fn Store.strike_out(edit self, at: Size) {
   claim @results
     == (old @results).with_item_at(at, Result { ..(old @results)[at], is_struck_out: true })
 
-  withdraw(edit @by_player, @results[at])
+  withdraw(edit @scores_by_player, @results[at])
   @results[at].is_struck_out = true
 }
 
@@ -156,31 +158,33 @@ pub fn Store.reinstate(edit self, at: Size) {
   @results[at].is_struck_out = false
   if @results[at].is_expired { return }
   submission = @results[at].submission
-  @by_player.get_or_insert(submission.player, Scores.new()).add(submission.score)
+  @scores_by_player.get_or_insert(submission.player, Scores.new()).add(submission.score)
 }
 
 // A result can both expire and be struck out, and its score must go only once.
-fn withdraw(edit by_player: Map<Text, Scores>, leaving: Result) {
-  proved require if leaving.is_eligible_for(leaving.submission.player) {
-    scores_in(by_player, leaving.submission.player).count_of(leaving.submission.score) > 0
+fn withdraw(edit scores_by_player: Map<Text, Scores>, leaving: Result) {
+  proved require if leaving.is_eligible() {
+    scores_in(scores_by_player, leaving.submission.player).count_of(leaving.submission.score) > 0
   }
 
   claim every player: Text {
     every score: Score {
-      scores_in(by_player, player).count_of(score)
-        == scores_in(old by_player, player).count_of(score) - Int(leaving.gives(player, score))
+      scores_in(scores_by_player, player).count_of(score)
+        == scores_in(old scores_by_player, player).count_of(score)
+          - Int(leaving.gives(player, score))
     }
   }
 
   if leaving.is_expired or leaving.is_struck_out { return }
-  edit eligible = by_player.get(leaving.submission.player) else panic("an eligible score was lost")
+  edit eligible =
+    scores_by_player.get(leaving.submission.player) else panic("an eligible score was lost")
   eligible.remove(leaving.submission.score)
 }
 
 proof fn kept_scores_are_the_eligible_ones(store: Store, player: Text) {
-  claim scores_in(store.by_player, player) == eligible_scores(store.results, player).sorted()
+  claim scores_in(store.scores_by_player, player) == eligible_scores(store.results, player).sorted()
 
-  kept = scores_in(store.by_player, player)
+  kept = scores_in(store.scores_by_player, player)
   eligible = eligible_scores(store.results, player)
   prove every score: Score { kept.count_of(score) == eligible.count_of(score) } by {
     count_of_eligible(store.results, player, score)
