@@ -1,4 +1,5 @@
 // Reads the lines of a season's file.
+import ./controls { is_control }
 import ./counts { Count }
 import ./scores { Score }
 import ./season { Change }
@@ -68,12 +69,6 @@ pub fn parse(line: [u8]) -> Command? {
     ["audit"] => :audit
     else => fail Problem.unknown_command
   }
-}
-
-// Names are printed back, so they mustn't be able to redraw the report. The three direction marks
-// can't: each acts as an unseen letter would, and they're common in Hebrew and Arabic.
-pub fn is_control(char: Char) -> Bool {
-  char.is_unsafe_to_print() and char is not '\u{200e}' | '\u{200f}' | '\u{61c}'
 }
 
 spec fn spells(words: [List<u8>], command: Command) -> Bool {

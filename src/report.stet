@@ -1,13 +1,10 @@
 // The words that the command prints.
-import unicode
-import ./commands
+import ./controls { with_controls_replaced }
+import ./layout { indented_table }
 import ./listing { Listed }
 import ./season { Change }
 import ./shadow { Answer, Answers, Question }
 import ./standings { Row }
-
-// A wider name or id sticks out of its column, so that it can't swell every other row.
-const max_column_width = 64
 
 pub fn describe_change(change: Change) -> Text {
   match change {
@@ -70,38 +67,4 @@ fn table_of_results(listed: [Listed]) -> Text {
     each.status.label,
   ])
   indented_table(cells, [:left, :right, :left, :left])
-}
-
-// Nothing that can be submitted is changed, but a wrong answer from Go could hold anything.
-fn with_controls_replaced(word: Str) -> Text {
-  var shown = ""
-  for char in word.chars {
-    shown.push_char(if commands.is_control(char) { '\u{fffd}' } else { char })
-  }
-
-  shown
-}
-
-// Each cell is printed as it is. unicode.format_table would leave out its direction marks.
-fn indented_table(rows: [List<Text>], alignments: [unicode.Align]) -> Text {
-  widths = List.filled_by(alignments.size, column => column_width(rows, column))
-  var text = ""
-  for at, cells in rows {
-    if at > 0 { text.add("\n") }
-    for column, cell in cells {
-      text.add(if column == 0 { "    " } else { "  " })
-      text.add(match alignments[column] {
-        :right => unicode.pad_start(cell, widths[column])
-        :left if column == cells.size - 1 => cell  // No line ends with spaces.
-        :left => unicode.pad_end(cell, widths[column])
-      })
-    }
-  }
-
-  text
-}
-
-fn column_width(rows: [List<Text>], column: Int) -> Int {
-  widths = rows.map(cells => unicode.display_width(cells[column]))
-  widths.filter(width => width <= max_column_width).max() else 0
 }

@@ -1,3 +1,4 @@
+import ./commands
 import ./standings { row }
 
 fn counted(id: Str, score: Int) -> Listed { Listed { id, score, day: 0, status: :counted } }
