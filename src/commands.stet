@@ -55,15 +55,15 @@ pub fn parse(line: [u8]) -> Command? {
 
   match words {
     ["submit", id, player, score] =>
-      :change(:submit(Submission { id, player, score: parse_score(score) }))
-    ["day", day] => :change(:start_day(parse_day(day)))
+      :change(:submit(Submission { id, player, score: parse_number(score, Score.of, :bad_score) }))
+    ["day", day] => :change(:start_day(parse_number(day, Day.of, :bad_day)))
     ["disqualify", id] => :change(:disqualify(id))
     ["reinstate", id] => :change(:reinstate(id))
     ["ban", player] => :change(:ban(player, none))
-    ["ban", player, days] => :change(:ban(player, parse_ban_days(days)))
+    ["ban", player, days] => :change(:ban(player, parse_number(days, Count.of, :bad_ban_days)))
     ["unban", player] => :change(:unban(player))
     ["rank", player] => :rank(player)
-    ["page", number] => :page(parse_page(number))
+    ["page", number] => :page(parse_number(number, Count.of, :bad_page))
     ["rivals", player] => :rivals(player)
     ["results", player] => :results(player)
     ["audit"] => :audit
@@ -100,18 +100,7 @@ spec fn is_blank_or_comment(words: [List<u8>]) -> Bool {
   words.is_empty() or words[0].get(0) == '#'
 }
 
-fn parse_score(word: Str) -> Score {
-  Score.of(word.to_int() else fail Problem.bad_score) else fail Problem.bad_score
-}
-
-fn parse_day(word: Str) -> Day {
-  Day.of(word.to_int() else fail Problem.bad_day) else fail Problem.bad_day
-}
-
-fn parse_ban_days(word: Str) -> Count {
-  Count.of(word.to_int() else fail Problem.bad_ban_days) else fail Problem.bad_ban_days
-}
-
-fn parse_page(word: Str) -> Count {
-  Count.of(word.to_int() else fail Problem.bad_page) else fail Problem.bad_page
+// `in_range` is a ranged type's `of`, which returns none for a number that's outside it.
+fn parse_number<T>(word: Str, in_range: fn(Int) -> T?, problem: Problem) -> T {
+  in_range(word.to_int() else fail problem) else fail problem
 }
