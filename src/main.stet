@@ -6,6 +6,7 @@ import cli
 import io
 import ./commands
 import ./counts { Count }
+import ./input { Input }
 import ./legacy { Board }
 import ./replay { Replay, View }
 import ./report
@@ -74,9 +75,6 @@ fn play(options: Options) -> u8 {
       and last Console.print(summary) returned _
   }
 
-  // This comes before the file is opened, so that no change can slip in between.
-  at_start = stat_of_ordinary(options.file)
-
   var playing = Replay.new(
     Rules { best: options.best, window: options.window },
     View {
@@ -87,8 +85,8 @@ fn play(options: Options) -> u8 {
 
   var line_number = 0
   {
-    var input = io.reader_or_stdin(options.file?.path())
-    while input.read_line() is some(line) {
+    var lines = Input.open(options.file?.path())
+    while lines.read_line() is some(line) {
       invariant line_number == lines_read() and has_run_each_line()
       invariant playing.compared == replay.pairs_compared()
       invariant playing.differences == replay.pairs_that_differed()
@@ -100,33 +98,12 @@ fn play(options: Options) -> u8 {
     return match e {
       commands.Problem(problem) =>
         io.report(2, "rank-shadow: line {line_number}: {problem.message}")
-      io.Error(error) => {
-        // This is how the reader reports that it reached the end early, in a file that has shrunk.
-        if error.reason is :busy { warn_if_changed(options.file, at_start) }
-        io.report(2, "rank-shadow: {error}")
-      }
+      io.Error(error) => io.report(2, "rank-shadow: {error}")
     }
   }
 
-  warn_if_changed(options.file, at_start)
   Console.print(report.summary(playing.compared, playing.differences))
   if playing.differences == 0 { 0 } else { 1 }
-}
-
-fn warn_if_changed(file: cli.FileOrDash?, at_start: io.Stat?) {
-  if at_start is not none and stat_of_ordinary(file) != at_start {
-    Log.line(
-      "rank-shadow: warning: the file changed during the run, so these answers may not be for the file as it is now"
-    )
-  }
-}
-
-// Returns none unless the name leads to an ordinary file now. A failure mustn't change the exit
-// code: at the start, opening the file reports it, and at the end, the file is as good as gone.
-fn stat_of_ordinary(file: cli.FileOrDash?) -> io.Stat? {
-  path = try file?.path()
-  stat = try (io.stat(path) catch _ { none })
-  if stat.kind is :file { stat } else { none }
 }
 
 spec fn Options.gives(self, rules: Rules) -> Bool {
