@@ -192,7 +192,7 @@ fn Season.submit(edit self, submission: Submission) -> Refusal? {
   if @store.find(submission.id) is not none { return :id_in_use }
   if @bans.has(submission.player) { return :player_banned }
   @store.add(submission, @today)
-  @standings.set(submission.player, @store.total(submission.player, @rules.best))
+  update_total(edit @standings, @store, @bans, submission.player, @rules.best)
   none
 }
 
@@ -205,7 +205,7 @@ fn Season.disqualify(edit self, id: Str) -> Refusal? {
   if @store.results[at].is_struck_out { return :already_struck_out }
   @store.strike_out(at)
   player = @store.results[at].submission.player
-  @standings.set(player, standing_total(@store, @bans, player, @rules.best))
+  update_total(edit @standings, @store, @bans, player, @rules.best)
   none
 }
 
@@ -224,7 +224,7 @@ fn Season.reinstate(edit self, id: Str) -> Refusal? {
   if not @store.results[at].is_struck_out { return :not_struck_out }
   @store.reinstate(at)
   player = @store.results[at].submission.player
-  @standings.set(player, standing_total(@store, @bans, player, @rules.best))
+  update_total(edit @standings, @store, @bans, player, @rules.best)
   none
 }
 
@@ -238,7 +238,7 @@ fn Season.ban(edit self, player: Str, days: Count?) -> Refusal? {
   if not @store.knows(player) { return :no_such_player }
   if @bans.has(player) { return :already_banned }
   @bans.add(player, Ban { since: @today, days })
-  @standings.set(player, none)
+  update_total(edit @standings, @store, @bans, player, @rules.best)
   none
 }
 
@@ -246,7 +246,7 @@ fn Season.unban(edit self, player: Str) -> Refusal? {
   if not @store.knows(player) { return :no_such_player }
   if not @bans.has(player) { return :not_banned }
   @bans.lift(player)
-  @standings.set(player, @store.total(player, @rules.best))
+  update_total(edit @standings, @store, @bans, player, @rules.best)
   none
 }
 
@@ -267,7 +267,7 @@ fn Season.start_day(edit self, day: Day) -> Refusal? {
 
     player = oldest.submission.player
     @store.expire(@expired)
-    @standings.set(player, standing_total(@store, @bans, player, @rules.best))
+    update_total(edit @standings, @store, @bans, player, @rules.best)
     @expired += 1
   }
 
@@ -275,15 +275,16 @@ fn Season.start_day(edit self, day: Day) -> Refusal? {
     invariant totals_are_right(@standings, @store, @bans, @rules.best)
     invariant only_ended_bans_differ(old @bans, @bans, day)
 
-    @standings.set(player, @store.total(player, @rules.best))
+    update_total(edit @standings, @store, @bans, player, @rules.best)
   }
 
   none
 }
 
-// A banned player's results can change, and that mustn't put them back in the standings.
-fn standing_total(store: Store, bans: Bans, player: Str, best: Count) -> Int? {
-  if bans.has(player) { none } else { store.total(player, best) }
+// Every change to a player's results or ban ends with this. A banned player's results can change,
+// and that mustn't put them back in the standings.
+fn update_total(edit standings: Standings, store: Store, bans: Bans, player: Str, best: Count) {
+  standings.set(player, if bans.has(player) { none } else { store.total(player, best) })
 }
 
 spec fn only_ended_bans_differ(before: Bans, after: Bans, today: Day) -> Bool {
