@@ -86,8 +86,8 @@ pub fn Season.apply(edit self, change: Change) -> Refusal? {
   match change {
     :submit(submission) => @submit(submission)
     :start_day(day) => @start_day(day)
-    :disqualify(id) => @disqualify(id)
-    :reinstate(id) => @reinstate(id)
+    :disqualify(id) => @set_strike(id, true)
+    :reinstate(id) => @set_strike(id, false)
     :ban(player, days) => @ban(player, days)
     :unban(player) => @unban(player)
   }
@@ -167,8 +167,8 @@ pub spec fn Season.follows(self, earlier: Season, change: Change) -> Bool {
     :submit(submission) =>
       @today == earlier.today and after == before + [Result { submission, day: @today }]
     :start_day(day) => @today == day and only_expiry_differs(before, after)
-    :disqualify(id) => @today == earlier.today and only_struck_out(before, after, id)
-    :reinstate(id) => @today == earlier.today and only_reinstated(before, after, id)
+    :disqualify(id) => @today == earlier.today and only_strike_differs(before, after, id, true)
+    :reinstate(id) => @today == earlier.today and only_strike_differs(before, after, id, false)
     :ban(_, _) | :unban(_) => @today == earlier.today and after == before
   }
 }
@@ -196,41 +196,30 @@ fn Season.submit(edit self, submission: Submission) -> Refusal? {
   none
 }
 
-fn Season.disqualify(edit self, id: Str) -> Refusal? {
+// Strikes a result out, or undoes that.
+fn Season.set_strike(edit self, id: Str, is_struck_out: Bool) -> Refusal? {
   claim (result is none)
-    == (old @store.results).any(each => each.submission.id == id and not each.is_struck_out)
-  claim only_struck_out(old @store.results, @store.results, id)
+    == ((old self).has_result(id) and (old self).has_struck_out(id) != is_struck_out)
+  claim only_strike_differs(old @store.results, @store.results, id, is_struck_out)
 
   at = @store.find(id) else return :no_such_result
-  if @store.results[at].is_struck_out { return :already_struck_out }
-  @store.strike_out(at)
-  player = @store.results[at].submission.player
-  update_total(edit @standings, @store, @bans, player, @rules.best)
-  none
-}
-
-spec fn only_struck_out(before: [Result], after: [Result], id: Str) -> Bool {
-  after.size == before.size and every at, each in before {
-    after[at] == Result { ..each, is_struck_out: each.is_struck_out or each.submission.id == id }
+  if @store.results[at].is_struck_out == is_struck_out {
+    return if is_struck_out { :already_struck_out } else { :not_struck_out }
   }
-}
 
-fn Season.reinstate(edit self, id: Str) -> Refusal? {
-  claim (result is none)
-    == (old @store.results).any(each => each.submission.id == id and each.is_struck_out)
-  claim only_reinstated(old @store.results, @store.results, id)
-
-  at = @store.find(id) else return :no_such_result
-  if not @store.results[at].is_struck_out { return :not_struck_out }
-  @store.reinstate(at)
-  player = @store.results[at].submission.player
-  update_total(edit @standings, @store, @bans, player, @rules.best)
+  if is_struck_out { @store.strike_out(at) } else { @store.reinstate(at) }
+  update_total(edit @standings, @store, @bans, @store.results[at].submission.player, @rules.best)
   none
 }
 
-spec fn only_reinstated(before: [Result], after: [Result], id: Str) -> Bool {
+spec fn only_strike_differs(
+  before: [Result],
+  after: [Result],
+  id: Str,
+  is_struck_out: Bool,
+) -> Bool {
   after.size == before.size and every at, each in before {
-    after[at] == Result { ..each, is_struck_out: each.is_struck_out and each.submission.id != id }
+    after[at] == if each.submission.id == id { Result { ..each, is_struck_out } } else { each }
   }
 }
 
