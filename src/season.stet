@@ -246,28 +246,50 @@ fn Season.start_day(edit self, day: Day) -> Refusal? {
 
   if day < @today { return :day_has_passed }
   @today = day
-  while @store.results.get(@expired) is some(oldest) and day - oldest.day >= @rules.window {
-    invariant totals_are_right(@standings, @store, @bans, @rules.best)
-    invariant is_queue(@store.results, @expired)
-    invariant only_expiry_differs(old @store.results, @store.results)
-    invariant every each in @store.results {
-      if each.is_expired { day - each.day >= @rules.window }
+  expire_results(edit @store, edit @expired, edit @standings, @bans, @rules, day)
+  end_bans(edit @bans, edit @standings, @store, @rules.best, day)
+  none
+}
+
+// This and end_bans take a season's fields, as its claims don't hold again until both have run.
+fn expire_results(
+  edit store: Store,
+  edit expired: Size,
+  edit standings: Standings,
+  bans: Bans,
+  rules: Rules,
+  today: Day,
+) {
+  proved require totals_are_right(standings, store, bans, rules.best)
+  proved require is_queue(store.results, expired)
+  proved require every each in store.results {
+    if each.is_expired { today - each.day >= rules.window }
+  }
+
+  while store.results.get(expired) is some(oldest) and today - oldest.day >= rules.window {
+    invariant totals_are_right(standings, store, bans, rules.best)
+    invariant is_queue(store.results, expired)
+    invariant only_expiry_differs(old store.results, store.results)
+    invariant every each in store.results {
+      if each.is_expired { today - each.day >= rules.window }
     }
 
     player = oldest.submission.player
-    @store.expire(@expired)
-    update_total(edit @standings, @store, @bans, player, @rules.best)
-    @expired += 1
+    store.expire(expired)
+    update_total(edit standings, store, bans, player, rules.best)
+    expired += 1
   }
+}
 
-  while @bans.lift_next_ended(day) is some(player) {
-    invariant totals_are_right(@standings, @store, @bans, @rules.best)
-    invariant only_ended_bans_differ(old @bans, @bans, day)
+fn end_bans(edit bans: Bans, edit standings: Standings, store: Store, best: Count, today: Day) {
+  proved require totals_are_right(standings, store, bans, best)
 
-    update_total(edit @standings, @store, @bans, player, @rules.best)
+  while bans.lift_next_ended(today) is some(player) {
+    invariant totals_are_right(standings, store, bans, best)
+    invariant only_ended_bans_differ(old bans, bans, today)
+
+    update_total(edit standings, store, bans, player, best)
   }
-
-  none
 }
 
 // Every change to a player's results or ban ends with this. A banned player's results can change,
