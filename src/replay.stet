@@ -124,6 +124,8 @@ fn Replay.audit(edit self, line_number: Int) {
   for at, question in questions {
     invariant every asked in questions[..at] { Shadow.ask(question: asked) called }
     invariant @differences == earlier + pairs_that_differed()
+
+    // Each difference is printed before the next question is asked.
     invariant after Shadow.ask(_, asked) returned answers {
       answers.tree == answers.go
         or Console.print(

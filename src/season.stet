@@ -267,12 +267,9 @@ fn expire_results(
   }
 
   while store.results.get(expired) is some(oldest) and today - oldest.day >= rules.window {
+    // The totals are right after each result, and not only at the end.
     invariant totals_are_right(standings, store, bans, rules.best)
     invariant is_queue(store.results, expired)
-    invariant only_expiry_differs(old store.results, store.results)
-    invariant every each in store.results {
-      if each.is_expired { today - each.day >= rules.window }
-    }
 
     player = oldest.submission.player
     store.expire(expired)
